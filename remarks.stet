@@ -4,7 +4,18 @@
 pub module
 
 import ./facts
+import ./rulebook
+import ./rules
 
 pub type Value = facts.Value
 pub type Facts = facts.Facts
 pub type Condition = facts.Condition
+
+pub type Weight = rules.Weight
+pub type Preference = rules.Preference
+pub type Response = rules.Response
+pub type Rule = rules.Rule
+
+pub type Rulebook = rulebook.Rulebook
+pub type InvalidRule = rulebook.InvalidRule
+pub type Mistake = rulebook.Mistake

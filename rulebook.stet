@@ -1,0 +1,85 @@
+// A set of rules that has been checked for mistakes, and indexed by occasion.
+
+import ./rules { Response, Rule }
+
+pub type Mistake =
+  | duplicate_name
+  | duplicate_condition
+  | empty_pool
+  | duplicate_response(id: Text)
+  | conflicting_response(id: Text)
+
+pub data InvalidRule { rule: Text, mistake: Mistake }
+
+InvalidRule is Shown {
+  fn text(self) -> Text {
+    reason: Text = match @mistake {
+      :duplicate_name => "has the same name as an earlier rule"
+      :duplicate_condition => "requires the same condition twice"
+      :empty_pool => "has no responses"
+      :duplicate_response(id) => "lists the response \"{id}\" twice"
+      :conflicting_response(id) => "defines the response \"{id}\" differently from an earlier rule"
+    }
+
+    "the rule \"{@rule}\" {reason}"
+  }
+}
+
+// A copy of a Rulebook shares its rules, so one book can serve many pickers.
+pub type Rulebook { by_occasion: Frozen<Map<Text, List<Frozen<Rule>>>> }
+
+// Fails at the first rule that has a mistake.
+pub fn Rulebook.new(rules: [Rule]) -> Rulebook fails InvalidRule {
+  // Every rule is filed under its occasion, and nothing else is.
+  claim if succeeds {
+    every rule in rules {
+      any filed in result.rules_for(rule.occasion) { filed.value == rule }
+    }
+  }
+
+  claim if succeeds {
+    every occasion: Text {
+      every filed in result.rules_for(occasion) {
+        filed.occasion == occasion and rules.has(filed.value)
+      }
+    }
+  }
+
+  var names = Set<Text>(), responses = Map<Text, Response>()
+  for rule in rules {
+    if find_mistake(rule, edit names, edit responses) is some(mistake) {
+      fail InvalidRule { rule: rule.name, mistake }
+    }
+  }
+
+  frozen = rules.map(rule => Frozen.of(rule))
+  Rulebook { by_occasion: Frozen.of(frozen.group_by(rule => rule.occasion)) }
+}
+
+// Returns the rules for an occasion, in the order that they were given.
+pub fn Rulebook.rules_for(self, occasion: Str) -> [Frozen<Rule>] {
+  @by_occasion.value.get(occasion) else []
+}
+
+// Checks a rule against the names and responses of earlier ones, and adds its own to those.
+fn find_mistake(
+  rule: Rule,
+  edit names: Set<Text>,
+  edit responses: Map<Text, Response>,
+) -> Mistake? {
+  if not names.add(rule.name) { return :duplicate_name }
+
+  // It would count twice, and so outrank a rule that's more particular.
+  if Set.of(rule.required).size < rule.required.size { return :duplicate_condition }
+  if rule.pool.is_empty() { return :empty_pool }
+
+  var ids = Set<Text>()
+  for response in rule.pool {
+    if not ids.add(response.id) { return :duplicate_response(response.id) }
+    if responses.get_or_insert(response.id, response) != response {
+      return :conflicting_response(response.id)
+    }
+  }
+
+  none
+}

@@ -1,0 +1,29 @@
+import ./helpers { line, pool_rule, rule }
+
+test "rules are found by their occasion" {
+  book = Rulebook.new([rule("a"), Rule { ..rule("b"), occasion: "hurt" }, rule("c")])
+  expect book.rules_for("idle").map(found => found.name) == ["a", "c"]
+  expect book.rules_for("hurt").map(found => found.name) == ["b"]
+  expect book.rules_for("other").is_empty()
+}
+
+fn complaint(rules: [Rule]) -> Text? {
+  _ = Rulebook.new(rules) catch e { return "{e}" }
+  none
+}
+
+test "a mistake is reported with its rule" {
+  expect complaint([rule("a"), Rule { ..rule("a"), occasion: "hurt" }])
+    == `the rule "a" has the same name as an earlier rule`
+  expect complaint([Rule { ..rule("a"), required: [:present("x"), :present("x")] }])
+    == `the rule "a" requires the same condition twice`
+  expect complaint([pool_rule("a", [])]) == `the rule "a" has no responses`
+  expect complaint([pool_rule("a", [line("x"), line("y"), line("x")])])
+    == `the rule "a" lists the response "x" twice`
+}
+
+test "rules can share a response if they agree on it" {
+  expect complaint([rule("a"), pool_rule("b", [line("a")])]) is none
+  expect complaint([rule("a"), pool_rule("b", [Response { id: "a", text: "Other" }])])
+    == `the rule "b" defines the response "a" differently from an earlier rule`
+}

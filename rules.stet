@@ -1,0 +1,34 @@
+// Rules as their author writes them, and how well one fits the facts.
+
+import ./facts { Condition, Facts }
+
+pub type Weight = Int where it >= 0
+
+// A condition that a rule doesn't need, but that makes it fit better.
+pub data Preference { when: Condition, weight: Weight = 1 }
+
+// A response is known by its id, so rules that list the same id share that response.
+pub data Response { id: Text, text: Text }
+
+pub data Rule {
+  name: Text,
+  occasion: Text,
+  required: List<Condition> = [],
+  optional: List<Preference> = [],
+  pool: List<Response>,
+}
+
+internal fn Rule.applies(self, facts: Facts) -> Bool {
+  claim result == every condition in @required { condition.holds(facts) }
+
+  @required.all(condition => condition.holds(facts))
+}
+
+// How particular the rule is, if it applies. No sum of weights can overflow an i128.
+internal fn Rule.fit(self, facts: Facts) -> i128 {
+  i128(@required.size) + @optional.sum(preference => preference.bonus(facts))
+}
+
+fn Preference.bonus(self, facts: Facts) -> i128 {
+  if @when.holds(facts) { @weight } else { 0 }
+}
