@@ -4,6 +4,7 @@
 pub module
 
 import ./facts
+import ./picker
 import ./rulebook
 import ./rules
 
@@ -19,3 +20,7 @@ pub type Rule = rules.Rule
 pub type Rulebook = rulebook.Rulebook
 pub type InvalidRule = rulebook.InvalidRule
 pub type Mistake = rulebook.Mistake
+
+pub type Picker = picker.Picker
+pub type Proposal = picker.Proposal
+pub type Candidate = picker.Candidate

@@ -1,0 +1,54 @@
+import ./helpers { flags, line, pool_rule, rule }
+import ./rules { Preference }
+
+fn picker_of(rules: [Rule]) -> Picker { Picker.new(Rulebook.new(rules)) }
+
+// The names of the winner and the runners-up, when these flags are set.
+fn Picker.ranking(self, set: [Str], roll: Int = 0) -> List<Text> {
+  proposal = @propose("idle", flags(set), roll) else return []
+  var names: List<Text> = [proposal.best.rule.name]
+  for candidate in proposal.runners_up { names.push(candidate.rule.name) }
+  names
+}
+
+test "the most particular rule wins, and the others follow in order" (roll: Int) {
+  picker = picker_of([
+    rule("general"),
+    Rule { ..rule("storm"), required: [:present("rain"), :present("wind")] },
+    Rule { ..rule("rain"), required: [:present("rain")] },
+    Rule { ..rule("ouch"), occasion: "hurt" },
+  ])
+
+  expect picker.ranking(["rain", "wind"], roll) == ["storm", "rain", "general"]
+  expect picker.ranking(["rain"], roll) == ["rain", "general"]
+  expect picker.ranking(["wind"], roll) == ["general"]
+}
+
+test "an optional fact can lift a rule over another" {
+  picker = picker_of([
+    Rule { ..rule("rain"), required: [:present("rain")] },
+    Rule { ..rule("owl"), optional: [Preference { when: :present("night"), weight: 2 }] },
+  ])
+
+  expect picker.ranking(["rain"]) == ["rain", "owl"]
+  expect picker.ranking(["rain", "night"]) == ["owl", "rain"]
+}
+
+test "nothing is proposed if no rule applies" {
+  picker = picker_of([Rule { ..rule("rain"), required: [:present("rain")] }])
+  expect picker.ranking([]).is_empty()
+  expect picker_of([]).ranking([]).is_empty()
+}
+
+test "rolls spread evenly over tied rules and their pools" {
+  picker =
+    picker_of([pool_rule("one", [line("a"), line("b")]), pool_rule("two", [line("c"), line("d")])])
+  var counts = Map<Text, Int>()
+  for roll in 0..1000 {
+    if picker.propose("idle", Facts(), roll) is some(proposal) {
+      counts.increment(proposal.best.response.id)
+    }
+  }
+
+  expect counts.size == 4 and counts.all((_, count) => 200 < count < 300)
+}
