@@ -1,7 +1,9 @@
-// Chooses among the rules of a rulebook.
+// Chooses among the rules of a rulebook, and remembers the choices that are confirmed.
 
 import random
 import ./facts { Facts }
+import ./history { Turn }
+import ./memory { Memory }
 import ./rulebook { Rulebook }
 import ./rules { Response, Rule }
 
@@ -9,26 +11,44 @@ import ./rules { Response, Rule }
 pub data Candidate { rule: Frozen<Rule>, fit: i128, response: Response }
 
 // The runners-up are all the other available rules that apply, best first.
-pub type Proposal { pub readonly best: Candidate, pub readonly runners_up: List<Candidate> }
+pub type Proposal {
+  pub readonly best: Candidate,
+  pub readonly runners_up: List<Candidate>,
+  made_after: Turn,
+}
 
-pub type Picker { pub readonly book: Rulebook }
+// Why a proposal couldn't be confirmed.
+pub type Refusal = stale | out_of_turns
 
-pub fn Picker.new(take book: Rulebook) -> Picker { Picker { book } }
+Refusal is Shown {
+  fn text(self) -> Text {
+    match self {
+      :stale => "the proposal is no longer available"
+      :out_of_turns => "the memory can't count any more confirmations"
+    }
+  }
+}
+
+pub type Picker { pub readonly book: Rulebook, pub readonly memory: Memory }
+
+pub fn Picker.new(take book: Rulebook, take memory: Memory = Memory.new()) -> Picker {
+  Picker { book, memory }
+}
 
 // Proposes the best available response, or none if there isn't one. `roll` is any random number,
 // which settles ties between rules and chooses within a pool.
 pub fn Picker.propose(self, occasion: Str, facts: Facts, roll: Int) -> Proposal? {
   spec rules = @book.rules_for(occasion)
 
-  claim (result is none) == every rule in rules { not rule.applies(facts) }
+  claim (result is none) == every rule in rules { not @can_answer(rule, facts) }
   claim if result is some(proposal) {
-    rules.has(proposal.best.rule) and proposal.best.is_sound(facts)
+    rules.has(proposal.best.rule) and @is_sound(proposal.best, facts)
   }
 
   // No rule that could have answered fits better than the winner.
   claim if result is some(proposal) {
     every rule in rules {
-      if rule.applies(facts) { rule.fit(facts) <= proposal.best.fit }
+      if @can_answer(rule, facts) { rule.fit(facts) <= proposal.best.fit }
     }
   }
 
@@ -37,7 +57,24 @@ pub fn Picker.propose(self, occasion: Str, facts: Facts, roll: Int) -> Proposal?
   if ranked.is_empty() { return none }
   rank(edit ranked, edit rng)
   best = ranked.remove(0)
-  Proposal { best, runners_up: ranked }
+  Proposal { best, runners_up: ranked, made_after: @memory.history.turn }
+}
+
+// Records that the proposal's best response was given. A proposal is stale if its rule has spoken
+// since it was made, so it can't be confirmed twice, or if its response may no longer be said.
+pub fn Picker.confirm(edit self, proposal: Proposal) fails Refusal {
+  claim if fails { identical(self, old self) }
+  claim if succeeds {
+    (old @memory.history).may_say(proposal.best.rule.value, proposal.best.response)
+  }
+
+  rule = proposal.best.rule.value
+  response = proposal.best.response
+  if @memory.history.has_spoken_since(rule, proposal.made_after) { fail :stale }
+  if not @memory.history.sayable(rule).has(response) { fail :stale }
+  if @memory.history.turn == Int.max_value() { fail :out_of_turns }
+
+  @memory.history.record(rule, response)
 }
 
 // Returns a candidate for each of the rules that can answer.
@@ -47,9 +84,9 @@ fn Picker.candidates(
   facts: Facts,
   edit rng: random.Rng,
 ) -> List<Candidate> {
-  claim every candidate in result { rules.has(candidate.rule) and candidate.is_sound(facts) }
+  claim every candidate in result { rules.has(candidate.rule) and @is_sound(candidate, facts) }
   claim every rule in rules {
-    if rule.applies(facts) {
+    if @can_answer(rule, facts) {
       any candidate in result { candidate.rule == rule }
     }
   }
@@ -57,7 +94,7 @@ fn Picker.candidates(
   var found = List<Candidate>()
   for rule in rules {
     if not rule.applies(facts) { continue }
-    response = rng.choice(rule.pool) else panic("a rulebook has no empty pool")
+    response = rng.choice(@memory.history.choices(rule)) else continue
     found.push(Candidate { rule, fit: rule.fit(facts), response })
   }
 
@@ -79,6 +116,15 @@ spec fn is_best_first(candidates: [Candidate]) -> Bool {
   }
 }
 
-spec fn Candidate.is_sound(self, facts: Facts) -> Bool {
-  @rule.applies(facts) and @fit == @rule.fit(facts) and @rule.pool.has(@response)
+pub spec fn Picker.can_answer(self, rule: Frozen<Rule>, facts: Facts) -> Bool {
+  rule.applies(facts) and @memory.history.is_available(rule.value)
+}
+
+// The candidate's rule applies, has the fit that's shown, and may give this response.
+pub spec fn Picker.is_sound(self, candidate: Candidate, facts: Facts) -> Bool {
+  rule = candidate.rule.value
+  rule.applies(facts)
+    and candidate.fit == rule.fit(facts)
+    and rule.pool.has(candidate.response)
+    and @memory.history.may_say(rule, candidate.response)
 }

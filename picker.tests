@@ -52,3 +52,56 @@ test "rolls spread evenly over tied rules and their pools" {
 
   expect counts.size == 4 and counts.all((_, count) => 200 < count < 300)
 }
+
+fn Picker.offer(self, occasion: Str = "idle") -> Proposal {
+  @propose(occasion, Facts(), 0) else panic("there should be a response")
+}
+
+// Proposes and confirms, and returns the response's id, or "-" if there's none.
+fn Picker.say(edit self, occasion: Str = "idle", roll: Int = 0) -> Text {
+  proposal = @propose(occasion, Facts(), roll) else return "-"
+  @confirm(proposal)
+  proposal.best.response.id
+}
+
+test "a pool is used up in rounds, and nothing is said twice in a row" (rolls: [Int; 12]) {
+  var picker = picker_of([pool_rule("chat", [line("a"), line("b"), line("c")])])
+  said = rolls.map(roll => picker.say(roll: roll))
+  for round in said.chunks(3) { expect round.sorted() == ["a", "b", "c"] }
+  for i in 1..said.size { expect said[i] != said[i - 1] }
+}
+
+test "a pool of one repeats" {
+  var picker = picker_of([rule("a")])
+  expect [picker.say(), picker.say()] == ["a", "a"]
+}
+
+test "a shared response is used in every pool that has it" (roll: Int) {
+  var picker =
+    picker_of([pool_rule("chat", [line("a"), line("b")]), Rule { ..rule("a"), occasion: "hurt" }])
+  expect picker.say("hurt") == "a"
+  expect picker.say(roll: roll) == "b"
+}
+
+test "a proposal that isn't confirmed changes nothing" {
+  picker = picker_of([pool_rule("chat", [line("a"), line("b")])])
+  expect picker.offer() == picker.offer()
+  expect picker.memory == Memory.new()
+}
+
+test "a proposal can't be confirmed twice" {
+  var picker = picker_of([rule("a")])
+  proposal = picker.offer()
+  picker.confirm(proposal)
+  before = picker.memory
+  expect picker.confirm(proposal) fails :stale
+  expect picker.memory == before
+}
+
+test "unrelated proposals can be confirmed in any order" {
+  var picker = picker_of([rule("a"), Rule { ..rule("b"), occasion: "hurt" }])
+  first = picker.offer()
+  picker.confirm(picker.offer("hurt"))
+  picker.confirm(first)
+  expect picker.memory.history.turn == 2
+}

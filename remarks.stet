@@ -4,6 +4,7 @@
 pub module
 
 import ./facts
+import ./memory
 import ./picker
 import ./rulebook
 import ./rules
@@ -24,3 +25,5 @@ pub type Mistake = rulebook.Mistake
 pub type Picker = picker.Picker
 pub type Proposal = picker.Proposal
 pub type Candidate = picker.Candidate
+pub type Refusal = picker.Refusal
+pub type Memory = memory.Memory

@@ -1,0 +1,87 @@
+// What has been said, and so what may be said next.
+
+import ./rules { Response, Rule }
+
+// Confirmations are numbered from 1, and 0 stands for the time before the first.
+pub type Turn = Int where it >= 0
+
+data ResponseUse { turn: Turn }
+
+// A round is one pass through a rule's pool. It has used each response said since its start.
+data RuleUse { turn: Turn, round_start: Turn }
+
+// The latest use of each response, by id, and of each rule, by name.
+pub type History {
+  pub readonly turn: Turn = 0,
+  responses: Map<Text, ResponseUse> = Map(),
+  rules: Map<Text, RuleUse> = Map(),
+}
+  claim every _, use in @responses { 1 <= use.turn <= @turn }
+  claim every _, use in @rules { 1 <= use.round_start <= use.turn <= @turn }
+
+internal fn History.new() -> History { History {} }
+
+internal fn History.has_spoken_since(self, rule: Rule, turn: Turn) -> Bool {
+  @rules.get(rule.name) is some(use) and use.turn > turn
+}
+
+// Whether the rule may give this response from its pool.
+internal spec fn History.may_say(self, rule: Rule, response: Response) -> Bool {
+  not @is_used(rule, response) or every other in rule.pool { @is_used(rule, other) }
+}
+
+internal spec fn History.is_available(self, rule: Rule) -> Bool {
+  any response in rule.pool { @may_say(rule, response) }
+}
+
+internal fn History.sayable(self, rule: Rule) -> List<Response> {
+  claim every response in result { rule.pool.has(response) and @may_say(rule, response) }
+  claim every response in rule.pool {
+    if @may_say(rule, response) { result.has(response) }
+  }
+
+  is_new_round = @is_used_up(rule)
+  rule.pool.filter(response => is_new_round or not @is_used(rule, response))
+}
+
+// The responses to choose among. A round doesn't begin with the response that ended the last one,
+// unless there's no other.
+internal fn History.choices(self, rule: Rule) -> List<Response> {
+  claim every response in result { rule.pool.has(response) and @may_say(rule, response) }
+  claim result.is_empty() == not @is_available(rule)
+
+  var choices = @sayable(rule)
+  if choices.size > 1 and @latest(rule) is some(latest) and choices.find(latest) is some(at) {
+    _ = choices.remove(at)
+  }
+
+  choices
+}
+
+internal fn History.record(edit self, rule: Rule, response: Response) {
+  require @turn < Int.max_value()
+
+  turn = @turn + 1
+  round_start = if @is_used_up(rule) { turn } else { @round_start(rule) }
+  @turn = turn
+  @rules[rule.name] = RuleUse { turn, round_start }
+  @responses[response.id] = ResponseUse { turn }
+}
+
+fn History.last_turn(self, response: Response) -> Turn { @responses.get(response.id)?.turn else 0 }
+
+fn History.round_start(self, rule: Rule) -> Turn { @rules.get(rule.name)?.round_start else 1 }
+
+fn History.is_used(self, rule: Rule, response: Response) -> Bool {
+  @last_turn(response) >= @round_start(rule)
+}
+
+fn History.is_used_up(self, rule: Rule) -> Bool {
+  rule.pool.all(response => @is_used(rule, response))
+}
+
+// The response of this pool that was said most recently, if any has been.
+fn History.latest(self, rule: Rule) -> read Response? {
+  latest = try rule.pool.max_by(response => @last_turn(response))
+  if @last_turn(latest) > 0 { latest } else { none }
+}
