@@ -21,13 +21,21 @@ pub type History {
 
 internal fn History.new() -> History { History {} }
 
+pub fn History.has_said(self, response_id: Str) -> Bool { @responses.has(response_id) }
+
+pub fn History.has_spoken(self, rule_name: Str) -> Bool { @rules.has(rule_name) }
+
 internal fn History.has_spoken_since(self, rule: Rule, turn: Turn) -> Bool {
   @rules.get(rule.name) is some(use) and use.turn > turn
 }
 
 // Whether the rule may give this response from its pool.
 internal spec fn History.may_say(self, rule: Rule, response: Response) -> Bool {
-  not @is_used(rule, response) or every other in rule.pool { @is_used(rule, other) }
+  not (rule.once and @has_spoken(rule.name))
+    and not (response.once and @has_said(response.id))
+    and (not @is_used(rule, response) or every other in rule.pool {
+      @is_used(rule, other) or (other.once and @has_said(other.id))
+    })
 }
 
 internal spec fn History.is_available(self, rule: Rule) -> Bool {
@@ -40,8 +48,12 @@ internal fn History.sayable(self, rule: Rule) -> List<Response> {
     if @may_say(rule, response) { result.has(response) }
   }
 
+  if rule.once and @has_spoken(rule.name) { return [] }
+
   is_new_round = @is_used_up(rule)
-  rule.pool.filter(response => is_new_round or not @is_used(rule, response))
+  rule.pool.filter(
+    response => not @is_spent(response) and (is_new_round or not @is_used(rule, response))
+  )
 }
 
 // The responses to choose among. A round doesn't begin with the response that ended the last one,
@@ -76,8 +88,10 @@ fn History.is_used(self, rule: Rule, response: Response) -> Bool {
   @last_turn(response) >= @round_start(rule)
 }
 
+fn History.is_spent(self, response: Response) -> Bool { response.once and @has_said(response.id) }
+
 fn History.is_used_up(self, rule: Rule) -> Bool {
-  rule.pool.all(response => @is_used(rule, response))
+  rule.pool.all(response => @is_used(rule, response) or @is_spent(response))
 }
 
 // The response of this pool that was said most recently, if any has been.

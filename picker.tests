@@ -105,3 +105,37 @@ test "unrelated proposals can be confirmed in any order" {
   picker.confirm(first)
   expect picker.memory.history.turn == 2
 }
+
+fn one_time(id: Str) -> Response { Response { ..line(id), once: true } }
+
+// A rule that always applies, and fits better than one with no conditions.
+fn particular(take pool: List<Response>) -> Rule {
+  Rule { ..pool_rule("particular", pool), required: [:absent("x")] }
+}
+
+test "a one-time response leaves its pool, and the rest go on" (rolls: [Int; 7]) {
+  var picker = picker_of([pool_rule("chat", [one_time("a"), line("b"), line("c")])])
+  said = rolls.map(roll => picker.say(roll: roll))
+  expect said[..3].sorted() == ["a", "b", "c"]
+  for round in said[3..].chunks(2) { expect round.sorted() == ["b", "c"] }
+}
+
+test "the general rule takes over from a spent pool" {
+  var picker = picker_of([rule("general"), particular([one_time("a")])])
+  expect [picker.say(), picker.say(), picker.say()] == ["a", "general", "general"]
+}
+
+test "a one-time rule gives just one of its responses" {
+  var picker = picker_of([Rule { ..particular([line("a"), line("b")]), once: true }])
+  expect picker.say() != "-"
+  expect picker.say() == "-"
+}
+
+test "only one of two proposals for a shared one-time response is confirmed" {
+  tip = pool_rule("tip", [one_time("a")])
+  var picker = picker_of([tip, Rule { ..tip, name: "tip when hurt", occasion: "hurt" }])
+  first = picker.offer()
+  picker.confirm(picker.offer("hurt"))
+  expect picker.confirm(first) fails :stale
+  expect picker.say() == "-"
+}

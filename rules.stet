@@ -8,7 +8,7 @@ pub type Weight = Int where it >= 0
 pub data Preference { when: Condition, weight: Weight = 1 }
 
 // A response is known by its id, so rules that list the same id share that response.
-pub data Response { id: Text, text: Text }
+pub data Response { id: Text, text: Text, once: Bool = false }
 
 pub data Rule {
   name: Text,
@@ -16,6 +16,7 @@ pub data Rule {
   required: List<Condition> = [],
   optional: List<Preference> = [],
   pool: List<Response>,
+  once: Bool = false,
 }
 
 internal fn Rule.applies(self, facts: Facts) -> Bool {
