@@ -1,6 +1,8 @@
 import ./facts { Facts }
 import ./rules { Response, Rule }
 
+pub fn at(elapsed: Duration) -> Moment { Moment.epoch() + elapsed }
+
 pub fn line(id: Str) -> Response { Response { id, text: "Text of {id}" } }
 
 // A rule for the occasion "idle", with no conditions.

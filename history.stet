@@ -1,14 +1,14 @@
 // What has been said, and so what may be said next.
 
-import ./rules { Response, Rule }
+import ./rules { Response, Rule, Span }
 
 // Confirmations are numbered from 1, and 0 stands for the time before the first.
 pub type Turn = Int where it >= 0
 
-data ResponseUse { turn: Turn }
+data ResponseUse { turn: Turn, at: Moment }
 
 // A round is one pass through a rule's pool. It has used each response said since its start.
-data RuleUse { turn: Turn, round_start: Turn }
+data RuleUse { turn: Turn, at: Moment, round_start: Turn }
 
 // The latest use of each response, by id, and of each rule, by name.
 pub type History {
@@ -29,40 +29,52 @@ internal fn History.has_spoken_since(self, rule: Rule, turn: Turn) -> Bool {
   @rules.get(rule.name) is some(use) and use.turn > turn
 }
 
-// Whether the rule may give this response from its pool.
-internal spec fn History.may_say(self, rule: Rule, response: Response) -> Bool {
-  not (rule.once and @has_spoken(rule.name))
-    and not (response.once and @has_said(response.id))
-    and (not @is_used(rule, response) or every other in rule.pool {
-      @is_used(rule, other) or (other.once and @has_said(other.id))
-    })
+// Whether the rule may give this response from its pool. Claims use this as the definition of
+// "available".
+internal spec fn History.may_say(self, rule: Rule, response: Response, now: Moment) -> Bool {
+  if @rules.get(rule.name) is some(use) {
+    if rule.once or (rule.cooldown > 0s and now - use.at < rule.cooldown) { return false }
+  }
+
+  if @responses.get(response.id) is some(use) {
+    if response.once or (response.cooldown > 0s and now - use.at < response.cooldown) {
+      return false
+    }
+  }
+
+  not @is_used(rule, response) or every other in rule.pool {
+    @is_used(rule, other) or (other.once and @has_said(other.id))
+  }
 }
 
-internal spec fn History.is_available(self, rule: Rule) -> Bool {
-  any response in rule.pool { @may_say(rule, response) }
+internal spec fn History.is_available(self, rule: Rule, now: Moment) -> Bool {
+  any response in rule.pool { @may_say(rule, response, now) }
 }
 
-internal fn History.sayable(self, rule: Rule) -> List<Response> {
-  claim every response in result { rule.pool.has(response) and @may_say(rule, response) }
+internal fn History.sayable(self, rule: Rule, now: Moment) -> List<Response> {
+  claim every response in result { rule.pool.has(response) and @may_say(rule, response, now) }
   claim every response in rule.pool {
-    if @may_say(rule, response) { result.has(response) }
+    if @may_say(rule, response, now) { result.has(response) }
   }
 
   if rule.once and @has_spoken(rule.name) { return [] }
+  if is_cooling(@rules.get(rule.name)?.at, rule.cooldown, now) { return [] }
 
   is_new_round = @is_used_up(rule)
-  rule.pool.filter(
-    response => not @is_spent(response) and (is_new_round or not @is_used(rule, response))
-  )
+  rule.pool.filter(response => {
+    not @is_spent(response)
+      and not is_cooling(@responses.get(response.id)?.at, response.cooldown, now)
+      and (is_new_round or not @is_used(rule, response))
+  })
 }
 
 // The responses to choose among. A round doesn't begin with the response that ended the last one,
 // unless there's no other.
-internal fn History.choices(self, rule: Rule) -> List<Response> {
-  claim every response in result { rule.pool.has(response) and @may_say(rule, response) }
-  claim result.is_empty() == not @is_available(rule)
+internal fn History.choices(self, rule: Rule, now: Moment) -> List<Response> {
+  claim every response in result { rule.pool.has(response) and @may_say(rule, response, now) }
+  claim result.is_empty() == not @is_available(rule, now)
 
-  var choices = @sayable(rule)
+  var choices = @sayable(rule, now)
   if choices.size > 1 and @latest(rule) is some(latest) and choices.find(latest) is some(at) {
     _ = choices.remove(at)
   }
@@ -70,14 +82,14 @@ internal fn History.choices(self, rule: Rule) -> List<Response> {
   choices
 }
 
-internal fn History.record(edit self, rule: Rule, response: Response) {
+internal fn History.record(edit self, rule: Rule, response: Response, now: Moment) {
   require @turn < Int.max_value()
 
   turn = @turn + 1
   round_start = if @is_used_up(rule) { turn } else { @round_start(rule) }
   @turn = turn
-  @rules[rule.name] = RuleUse { turn, round_start }
-  @responses[response.id] = ResponseUse { turn }
+  @rules[rule.name] = RuleUse { turn, at: now, round_start }
+  @responses[response.id] = ResponseUse { turn, at: now }
 }
 
 fn History.last_turn(self, response: Response) -> Turn { @responses.get(response.id)?.turn else 0 }
@@ -98,4 +110,9 @@ fn History.is_used_up(self, rule: Rule) -> Bool {
 fn History.latest(self, rule: Rule) -> read Response? {
   latest = try rule.pool.max_by(response => @last_turn(response))
   if @last_turn(latest) > 0 { latest } else { none }
+}
+
+// If the clock is set back, a cooldown lasts longer, but what has no cooldown stays available.
+fn is_cooling(last_used: Moment?, cooldown: Span, now: Moment) -> Bool {
+  cooldown > 0s and last_used is some(at) and now - at < cooldown
 }

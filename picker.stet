@@ -37,44 +37,45 @@ pub fn Picker.new(take book: Rulebook, take memory: Memory = Memory.new()) -> Pi
 
 // Proposes the best available response, or none if there isn't one. `roll` is any random number,
 // which settles ties between rules and chooses within a pool.
-pub fn Picker.propose(self, occasion: Str, facts: Facts, roll: Int) -> Proposal? {
+pub fn Picker.propose(self, occasion: Str, facts: Facts, now: Moment, roll: Int) -> Proposal? {
   spec rules = @book.rules_for(occasion)
 
-  claim (result is none) == every rule in rules { not @can_answer(rule, facts) }
+  claim (result is none) == every rule in rules { not @can_answer(rule, facts, now) }
   claim if result is some(proposal) {
-    rules.has(proposal.best.rule) and @is_sound(proposal.best, facts)
+    rules.has(proposal.best.rule) and @is_sound(proposal.best, facts, now)
   }
 
   // No rule that could have answered fits better than the winner.
   claim if result is some(proposal) {
     every rule in rules {
-      if @can_answer(rule, facts) { rule.fit(facts) <= proposal.best.fit }
+      if @can_answer(rule, facts, now) { rule.fit(facts) <= proposal.best.fit }
     }
   }
 
   var rng = random.new(roll)
-  var ranked = @candidates(@book.rules_for(occasion), facts, edit rng)
+  var ranked = @candidates(@book.rules_for(occasion), facts, now, edit rng)
   if ranked.is_empty() { return none }
   rank(edit ranked, edit rng)
   best = ranked.remove(0)
   Proposal { best, runners_up: ranked, made_after: @memory.history.turn }
 }
 
-// Records that the proposal's best response was given. A proposal is stale if its rule has spoken
-// since it was made, so it can't be confirmed twice, or if its response may no longer be said.
-pub fn Picker.confirm(edit self, proposal: Proposal) fails Refusal {
+// Records that the proposal's best response was given, and starts its cooldowns at `now`. A
+// proposal is stale if its rule has spoken since it was made, so it can't be confirmed twice, or if
+// its response may no longer be said.
+pub fn Picker.confirm(edit self, proposal: Proposal, now: Moment) fails Refusal {
   claim if fails { identical(self, old self) }
   claim if succeeds {
-    (old @memory.history).may_say(proposal.best.rule.value, proposal.best.response)
+    (old @memory.history).may_say(proposal.best.rule.value, proposal.best.response, now)
   }
 
   rule = proposal.best.rule.value
   response = proposal.best.response
   if @memory.history.has_spoken_since(rule, proposal.made_after) { fail :stale }
-  if not @memory.history.sayable(rule).has(response) { fail :stale }
+  if not @memory.history.sayable(rule, now).has(response) { fail :stale }
   if @memory.history.turn == Int.max_value() { fail :out_of_turns }
 
-  @memory.history.record(rule, response)
+  @memory.history.record(rule, response, now)
 }
 
 // Returns a candidate for each of the rules that can answer.
@@ -82,11 +83,15 @@ fn Picker.candidates(
   self,
   rules: [Frozen<Rule>],
   facts: Facts,
+  now: Moment,
   edit rng: random.Rng,
 ) -> List<Candidate> {
-  claim every candidate in result { rules.has(candidate.rule) and @is_sound(candidate, facts) }
+  claim every candidate in result {
+    rules.has(candidate.rule) and @is_sound(candidate, facts, now)
+  }
+
   claim every rule in rules {
-    if @can_answer(rule, facts) {
+    if @can_answer(rule, facts, now) {
       any candidate in result { candidate.rule == rule }
     }
   }
@@ -94,7 +99,7 @@ fn Picker.candidates(
   var found = List<Candidate>()
   for rule in rules {
     if not rule.applies(facts) { continue }
-    response = rng.choice(@memory.history.choices(rule)) else continue
+    response = rng.choice(@memory.history.choices(rule, now)) else continue
     found.push(Candidate { rule, fit: rule.fit(facts), response })
   }
 
@@ -116,15 +121,15 @@ spec fn is_best_first(candidates: [Candidate]) -> Bool {
   }
 }
 
-pub spec fn Picker.can_answer(self, rule: Frozen<Rule>, facts: Facts) -> Bool {
-  rule.applies(facts) and @memory.history.is_available(rule.value)
+pub spec fn Picker.can_answer(self, rule: Frozen<Rule>, facts: Facts, now: Moment) -> Bool {
+  rule.applies(facts) and @memory.history.is_available(rule.value, now)
 }
 
 // The candidate's rule applies, has the fit that's shown, and may give this response.
-pub spec fn Picker.is_sound(self, candidate: Candidate, facts: Facts) -> Bool {
+pub spec fn Picker.is_sound(self, candidate: Candidate, facts: Facts, now: Moment) -> Bool {
   rule = candidate.rule.value
   rule.applies(facts)
     and candidate.fit == rule.fit(facts)
     and rule.pool.has(candidate.response)
-    and @memory.history.may_say(rule, candidate.response)
+    and @memory.history.may_say(rule, candidate.response, now)
 }

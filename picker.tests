@@ -1,11 +1,11 @@
-import ./helpers { flags, line, pool_rule, rule }
+import ./helpers { at, flags, line, pool_rule, rule }
 import ./rules { Preference }
 
 fn picker_of(rules: [Rule]) -> Picker { Picker.new(Rulebook.new(rules)) }
 
 // The names of the winner and the runners-up, when these flags are set.
 fn Picker.ranking(self, set: [Str], roll: Int = 0) -> List<Text> {
-  proposal = @propose("idle", flags(set), roll) else return []
+  proposal = @propose("idle", flags(set), at(0s), roll) else return []
   var names: List<Text> = [proposal.best.rule.name]
   for candidate in proposal.runners_up { names.push(candidate.rule.name) }
   names
@@ -45,7 +45,7 @@ test "rolls spread evenly over tied rules and their pools" {
     picker_of([pool_rule("one", [line("a"), line("b")]), pool_rule("two", [line("c"), line("d")])])
   var counts = Map<Text, Int>()
   for roll in 0..1000 {
-    if picker.propose("idle", Facts(), roll) is some(proposal) {
+    if picker.propose("idle", Facts(), at(0s), roll) is some(proposal) {
       counts.increment(proposal.best.response.id)
     }
   }
@@ -54,13 +54,13 @@ test "rolls spread evenly over tied rules and their pools" {
 }
 
 fn Picker.offer(self, occasion: Str = "idle") -> Proposal {
-  @propose(occasion, Facts(), 0) else panic("there should be a response")
+  @propose(occasion, Facts(), at(0s), 0) else panic("there should be a response")
 }
 
 // Proposes and confirms, and returns the response's id, or "-" if there's none.
-fn Picker.say(edit self, occasion: Str = "idle", roll: Int = 0) -> Text {
-  proposal = @propose(occasion, Facts(), roll) else return "-"
-  @confirm(proposal)
+fn Picker.say(edit self, occasion: Str = "idle", after: Duration = 0s, roll: Int = 0) -> Text {
+  proposal = @propose(occasion, Facts(), at(after), roll) else return "-"
+  @confirm(proposal, at(after))
   proposal.best.response.id
 }
 
@@ -92,17 +92,17 @@ test "a proposal that isn't confirmed changes nothing" {
 test "a proposal can't be confirmed twice" {
   var picker = picker_of([rule("a")])
   proposal = picker.offer()
-  picker.confirm(proposal)
+  picker.confirm(proposal, at(0s))
   before = picker.memory
-  expect picker.confirm(proposal) fails :stale
+  expect picker.confirm(proposal, at(0s)) fails :stale
   expect picker.memory == before
 }
 
 test "unrelated proposals can be confirmed in any order" {
   var picker = picker_of([rule("a"), Rule { ..rule("b"), occasion: "hurt" }])
   first = picker.offer()
-  picker.confirm(picker.offer("hurt"))
-  picker.confirm(first)
+  picker.confirm(picker.offer("hurt"), at(0s))
+  picker.confirm(first, at(0s))
   expect picker.memory.history.turn == 2
 }
 
@@ -135,7 +135,43 @@ test "only one of two proposals for a shared one-time response is confirmed" {
   tip = pool_rule("tip", [one_time("a")])
   var picker = picker_of([tip, Rule { ..tip, name: "tip when hurt", occasion: "hurt" }])
   first = picker.offer()
-  picker.confirm(picker.offer("hurt"))
-  expect picker.confirm(first) fails :stale
+  picker.confirm(picker.offer("hurt"), at(0s))
+  expect picker.confirm(first, at(0s)) fails :stale
   expect picker.say() == "-"
+}
+
+fn cooling(id: Str, cooldown: Duration) -> Response { Response { ..line(id), cooldown } }
+
+test "the general rule fills in until the instant that a cooldown ends" {
+  cools = each(Rule { ..particular([line("a")]), cooldown: 10s }, particular([cooling("a", 10s)]))
+  var picker = picker_of([rule("general"), cools])
+  expect picker.say(after: 0s) == "a"
+  expect picker.say(after: 10s - 1us) == "general"
+  expect picker.say(after: 10s) == "a"
+}
+
+test "a cooldown starts at the confirmation" {
+  var picker = picker_of([particular([cooling("a", 10s)])])
+  picker.confirm(picker.offer(), at(5s))
+  expect picker.say(after: 14s) == "-"
+  expect picker.say(after: 15s) == "a"
+}
+
+test "a pool waits for its last unused response" {
+  var picker = picker_of([particular([cooling("a", 10s), line("b")])])
+  expect [picker.say(), picker.say()].sorted() == ["a", "b"]
+  expect [picker.say(), picker.say()] == ["b", "-"]
+  expect picker.say(after: 10s) == "a"
+}
+
+test "a clock that's set back ends no cooldown, and starts none" {
+  var picker = picker_of([rule("general"), particular([cooling("a", 10s)])])
+  expect [picker.say(after: 1h), picker.say(after: 1h)] == ["a", "general"]
+  expect picker.say(after: 0s) == "general"
+}
+
+test "a cooldown holds at the end of time" {
+  forever = Duration.from_seconds(Int.max_value())
+  var picker = picker_of([particular([cooling("a", each(1us, forever))])])
+  expect [picker.say(after: forever), picker.say(after: forever)] == ["a", "-"]
 }

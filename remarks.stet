@@ -14,6 +14,7 @@ pub type Facts = facts.Facts
 pub type Condition = facts.Condition
 
 pub type Weight = rules.Weight
+pub type Span = rules.Span
 pub type Preference = rules.Preference
 pub type Response = rules.Response
 pub type Rule = rules.Rule

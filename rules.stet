@@ -1,14 +1,16 @@
 // Rules as their author writes them, and how well one fits the facts.
 
+import time
 import ./facts { Condition, Facts }
 
 pub type Weight = Int where it >= 0
+pub type Span = time.Seconds where it >= 0s
 
 // A condition that a rule doesn't need, but that makes it fit better.
 pub data Preference { when: Condition, weight: Weight = 1 }
 
 // A response is known by its id, so rules that list the same id share that response.
-pub data Response { id: Text, text: Text, once: Bool = false }
+pub data Response { id: Text, text: Text, once: Bool = false, cooldown: Span = 0s }
 
 pub data Rule {
   name: Text,
@@ -17,6 +19,7 @@ pub data Rule {
   optional: List<Preference> = [],
   pool: List<Response>,
   once: Bool = false,
+  cooldown: Span = 0s,
 }
 
 internal fn Rule.applies(self, facts: Facts) -> Bool {
