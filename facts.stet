@@ -1,9 +1,14 @@
-// Facts, and the conditions that rules put on them.
+// Facts, the conditions that rules put on them, and the changes that rules make to them.
 
 pub type Value = flag(Bool) | number(Int) | text(Text)
 
 // Facts by name.
 pub type Facts = Map<Text, Value>
+
+// All that conditions can see. A current fact hides a remembered one of the same name.
+pub data Known { current: read Facts, remembered: read Facts }
+
+fn Known.get(self, name: Str) -> read Value? { @current.get(name) else @remembered.get(name) }
 
 // A test of one fact. A fact that's missing passes only `absent`, and one that isn't a number
 // passes no test of its size.
@@ -17,7 +22,7 @@ pub type Condition =
   | present(fact: Text)
   | absent(fact: Text)
 
-internal fn Condition.holds(self, facts: Facts) -> Bool {
+internal fn Condition.holds(self, facts: Known) -> Bool {
   match self {
     :equals(fact, value) => facts.get(fact) is some(found) and found == value
     :differs(fact, value) => facts.get(fact) is some(found) and found != value
@@ -28,4 +33,36 @@ internal fn Condition.holds(self, facts: Facts) -> Bool {
     :present(fact) => facts.get(fact) is not none
     :absent(fact) => facts.get(fact) is none
   }
+}
+
+// A change to a remembered fact. `add` counts from 0 if the fact isn't remembered yet.
+pub type Change = set(fact: Text, value: Value) | add(fact: Text, amount: Int) | forget(fact: Text)
+
+internal fn Change.target(self) -> Str {
+  match self {
+    :set(fact, _) | :add(fact, _) | :forget(fact) => fact
+  }
+}
+
+// False for an `add` that would overflow, or whose fact isn't a number.
+internal fn Change.can_apply(self, facts: Facts) -> Bool {
+  match self {
+    :add(fact, amount) => added(facts, fact, amount) is not none
+    :set(_, _) | :forget(_) => true
+  }
+}
+
+internal fn Change.apply(self, edit facts: Facts) {
+  match self {
+    :set(fact, value) => facts[fact] = value
+    :add(fact, amount) => {
+      facts[fact] = :number(added(facts, fact, amount) else panic("can_apply was checked"))
+    }
+    :forget(fact) => facts.swap_remove(fact)
+  }
+}
+
+fn added(facts: Facts, fact: Str, amount: Int) -> Int? {
+  value = facts.get(fact) else return amount
+  if value is :number(n) { n.checked_add(amount) } else { none }
 }

@@ -1,7 +1,7 @@
 // Chooses among the rules of a rulebook, and remembers the choices that are confirmed.
 
 import random
-import ./facts { Facts }
+import ./facts { Facts, Known }
 import ./history { Turn }
 import ./memory { Memory }
 import ./rulebook { Rulebook }
@@ -18,12 +18,13 @@ pub type Proposal {
 }
 
 // Why a proposal couldn't be confirmed.
-pub type Refusal = stale | out_of_turns
+pub type Refusal = stale | cannot_add(fact: Text) | out_of_turns
 
 Refusal is Shown {
   fn text(self) -> Text {
     match self {
       :stale => "the proposal is no longer available"
+      :cannot_add(fact) => "the remembered fact \"{fact}\" isn't a number, or would overflow"
       :out_of_turns => "the memory can't count any more confirmations"
     }
   }
@@ -48,7 +49,7 @@ pub fn Picker.propose(self, occasion: Str, facts: Facts, now: Moment, roll: Int)
   // No rule that could have answered fits better than the winner.
   claim if result is some(proposal) {
     every rule in rules {
-      if @can_answer(rule, facts, now) { rule.fit(facts) <= proposal.best.fit }
+      if @can_answer(rule, facts, now) { rule.fit(@known(facts)) <= proposal.best.fit }
     }
   }
 
@@ -74,9 +75,14 @@ pub fn Picker.confirm(edit self, proposal: Proposal, now: Moment) fails Refusal 
   if @memory.history.has_spoken_since(rule, proposal.made_after) { fail :stale }
   if not @memory.history.sayable(rule, now).has(response) { fail :stale }
   if @memory.history.turn == Int.max_value() { fail :out_of_turns }
+  if rule.remember.first_where(change => not change.can_apply(@memory.facts)) is some(change) {
+    fail :cannot_add(change.target())
+  }
 
-  @memory.history.record(rule, response, now)
+  @memory.record(rule, response, now)
 }
+
+fn Picker.known(self, facts: Facts) -> Known { Known { current: facts, remembered: @memory.facts } }
 
 // Returns a candidate for each of the rules that can answer.
 fn Picker.candidates(
@@ -98,9 +104,9 @@ fn Picker.candidates(
 
   var found = List<Candidate>()
   for rule in rules {
-    if not rule.applies(facts) { continue }
+    if not rule.applies(@known(facts)) { continue }
     response = rng.choice(@memory.history.choices(rule, now)) else continue
-    found.push(Candidate { rule, fit: rule.fit(facts), response })
+    found.push(Candidate { rule, fit: rule.fit(@known(facts)), response })
   }
 
   found
@@ -122,14 +128,14 @@ spec fn is_best_first(candidates: [Candidate]) -> Bool {
 }
 
 pub spec fn Picker.can_answer(self, rule: Frozen<Rule>, facts: Facts, now: Moment) -> Bool {
-  rule.applies(facts) and @memory.history.is_available(rule.value, now)
+  rule.applies(@known(facts)) and @memory.history.is_available(rule.value, now)
 }
 
 // The candidate's rule applies, has the fit that's shown, and may give this response.
 pub spec fn Picker.is_sound(self, candidate: Candidate, facts: Facts, now: Moment) -> Bool {
   rule = candidate.rule.value
-  rule.applies(facts)
-    and candidate.fit == rule.fit(facts)
+  rule.applies(@known(facts))
+    and candidate.fit == rule.fit(@known(facts))
     and rule.pool.has(candidate.response)
     and @memory.history.may_say(rule, candidate.response, now)
 }

@@ -175,3 +175,38 @@ test "a cooldown holds at the end of time" {
   var picker = picker_of([particular([cooling("a", each(1us, forever))])])
   expect [picker.say(after: forever), picker.say(after: forever)] == ["a", "-"]
 }
+
+test "remembered facts steer later choices" {
+  var picker = picker_of([
+    Rule { ..rule("hello"), required: [:absent("met")], remember: [:set("met", :flag(true))] },
+    Rule { ..rule("chat"), remember: [:add("chats", 1)] },
+    Rule {
+      ..rule("bye"),
+      required: [:at_least("chats", 2)],
+      remember: [:forget("met"), :forget("chats")],
+    },
+  ])
+
+  for id in ["hello", "chat", "chat", "bye", "hello"] { expect picker.say() == id }
+  expect picker.memory.facts == flags(["met"])
+}
+
+test "a current fact hides a remembered one" {
+  var picker = picker_of([
+    Rule { ..rule("close"), remember: [:set("open", :flag(false))] },
+    Rule { ..rule("shut"), required: [:equals("open", :flag(false))] },
+  ])
+
+  expect picker.say() == "close"
+  expect picker.ranking([]) == ["shut", "close"]
+  expect picker.ranking(["open"]) == ["close"]
+}
+
+test "a counter that would overflow refuses the whole confirmation" {
+  var picker =
+    picker_of([Rule { ..rule("a"), remember: [:add("small", 1), :add("large", Int.max_value())] }])
+  expect picker.say() == "a"
+  before = picker.memory
+  expect picker.say() fails :cannot_add("large")
+  expect picker.memory == before
+}

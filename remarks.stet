@@ -8,10 +8,16 @@ import ./memory
 import ./picker
 import ./rulebook
 import ./rules
+import ./history
+
+pub type Turn = history.Turn
+
+pub type History = history.History
 
 pub type Value = facts.Value
 pub type Facts = facts.Facts
 pub type Condition = facts.Condition
+pub type Change = facts.Change
 
 pub type Weight = rules.Weight
 pub type Span = rules.Span

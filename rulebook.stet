@@ -8,6 +8,8 @@ pub type Mistake =
   | empty_pool
   | duplicate_response(id: Text)
   | conflicting_response(id: Text)
+  | duplicate_change(fact: Text)
+  | not_a_counter(fact: Text)
 
 pub data InvalidRule { rule: Text, mistake: Mistake }
 
@@ -19,6 +21,9 @@ InvalidRule is Shown {
       :empty_pool => "has no responses"
       :duplicate_response(id) => "lists the response \"{id}\" twice"
       :conflicting_response(id) => "defines the response \"{id}\" differently from an earlier rule"
+      :duplicate_change(fact) => "changes the fact \"{fact}\" twice"
+      :not_a_counter(fact) =>
+        "adds to \"{fact}\", which a rule sets to something other than a number"
     }
 
     "the rule \"{@rule}\" {reason}"
@@ -45,11 +50,9 @@ pub fn Rulebook.new(rules: [Rule]) -> Rulebook fails InvalidRule {
     }
   }
 
-  var names = Set<Text>(), responses = Map<Text, Response>()
+  var checker = Checker { non_numbers: facts_set_to_non_numbers(rules) }
   for rule in rules {
-    if find_mistake(rule, edit names, edit responses) is some(mistake) {
-      fail InvalidRule { rule: rule.name, mistake }
-    }
+    if checker.find_mistake(rule) is some(mistake) { fail InvalidRule { rule: rule.name, mistake } }
   }
 
   frozen = rules.map(rule => Frozen.of(rule))
@@ -61,13 +64,15 @@ pub fn Rulebook.rules_for(self, occasion: Str) -> [Frozen<Rule>] {
   @by_occasion.value.get(occasion) else []
 }
 
-// Checks a rule against the names and responses of earlier ones, and adds its own to those.
-fn find_mistake(
-  rule: Rule,
-  edit names: Set<Text>,
-  edit responses: Map<Text, Response>,
-) -> Mistake? {
-  if not names.add(rule.name) { return :duplicate_name }
+// `names` and `responses` are those of the rules that have been checked so far.
+type Checker {
+  non_numbers: Set<Text>,
+  names: Set<Text> = Set(),
+  responses: Map<Text, Response> = Map(),
+}
+
+fn Checker.find_mistake(edit self, rule: Rule) -> Mistake? {
+  if not @names.add(rule.name) { return :duplicate_name }
 
   // It would count twice, and so outrank a rule that's more particular.
   if Set.of(rule.required).size < rule.required.size { return :duplicate_condition }
@@ -76,10 +81,28 @@ fn find_mistake(
   var ids = Set<Text>()
   for response in rule.pool {
     if not ids.add(response.id) { return :duplicate_response(response.id) }
-    if responses.get_or_insert(response.id, response) != response {
+    if @responses.get_or_insert(response.id, response) != response {
       return :conflicting_response(response.id)
     }
   }
 
+  var changed = Set<Text>()
+  for change in rule.remember {
+    // A confirmation checks each change against the facts as they were before any of them.
+    if not changed.add(change.target()) { return :duplicate_change(change.target()) }
+    if change is :add(fact, _) and @non_numbers.has(fact) { return :not_a_counter(fact) }
+  }
+
   none
+}
+
+fn facts_set_to_non_numbers(rules: [Rule]) -> Set<Text> {
+  var found = Set<Text>()
+  for rule in rules {
+    for change in rule.remember {
+      if change is :set(fact, value) and value is not :number(_) { found.add(fact) }
+    }
+  }
+
+  found
 }

@@ -27,3 +27,12 @@ test "rules can share a response if they agree on it" {
   expect complaint([rule("a"), pool_rule("b", [Response { id: "a", text: "Other" }])])
     == `the rule "b" defines the response "a" differently from an earlier rule`
 }
+
+test "changes that couldn't be made are mistakes" {
+  counts = Rule { ..rule("a"), remember: [:add("x", 1)] }
+  expect complaint([counts, Rule { ..rule("b"), remember: [:set("x", :number(0))] }]) is none
+  expect complaint([counts, Rule { ..rule("b"), remember: [:set("x", :flag(true))] }])
+    == `the rule "a" adds to "x", which a rule sets to something other than a number`
+  expect complaint([Rule { ..rule("a"), remember: [:forget("x"), :add("x", 1)] }])
+    == `the rule "a" changes the fact "x" twice`
+}

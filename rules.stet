@@ -1,7 +1,7 @@
 // Rules as their author writes them, and how well one fits the facts.
 
 import time
-import ./facts { Condition, Facts }
+import ./facts { Change, Condition, Known }
 
 pub type Weight = Int where it >= 0
 pub type Span = time.Seconds where it >= 0s
@@ -20,19 +20,20 @@ pub data Rule {
   pool: List<Response>,
   once: Bool = false,
   cooldown: Span = 0s,
+  remember: List<Change> = [],
 }
 
-internal fn Rule.applies(self, facts: Facts) -> Bool {
+internal fn Rule.applies(self, facts: Known) -> Bool {
   claim result == every condition in @required { condition.holds(facts) }
 
   @required.all(condition => condition.holds(facts))
 }
 
 // How particular the rule is, if it applies. No sum of weights can overflow an i128.
-internal fn Rule.fit(self, facts: Facts) -> i128 {
+internal fn Rule.fit(self, facts: Known) -> i128 {
   i128(@required.size) + @optional.sum(preference => preference.bonus(facts))
 }
 
-fn Preference.bonus(self, facts: Facts) -> i128 {
+fn Preference.bonus(self, facts: Known) -> i128 {
   if @when.holds(facts) { @weight } else { 0 }
 }

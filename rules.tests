@@ -1,10 +1,18 @@
 import ./helpers { flags, rule }
 
+fn Rule.applies_with(self, set: [Str]) -> Bool {
+  @applies(Known { current: flags(set), remembered: flags([]) })
+}
+
+fn Rule.fit_with(self, set: [Str]) -> i128 {
+  @fit(Known { current: flags(set), remembered: flags([]) })
+}
+
 test "a rule applies only with all of its required facts" {
   storm = Rule { ..rule("storm"), required: [:present("rain"), :present("wind")] }
-  expect storm.applies(flags(["rain", "wind", "night"]))
-  expect not storm.applies(flags([each("rain", "wind")]))
-  expect rule("general").applies(flags([]))
+  expect storm.applies_with(["rain", "wind", "night"])
+  expect not storm.applies_with([each("rain", "wind")])
+  expect rule("general").applies_with([])
 }
 
 test "fit counts the required facts, and the weights of the optional ones that hold" {
@@ -17,14 +25,14 @@ test "fit counts the required facts, and the weights of the optional ones that h
     ],
   }
 
-  expect storm.applies(flags(["rain"]))
-  expect storm.fit(flags(["rain"])) == 2
-  expect storm.fit(flags(["rain", "night"])) == 3
-  expect storm.fit(flags(["rain", "night", "wind"])) == 8
+  expect storm.applies_with(["rain"])
+  expect storm.fit_with(["rain"]) == 2
+  expect storm.fit_with(["rain", "night"]) == 3
+  expect storm.fit_with(["rain", "night", "wind"]) == 8
 }
 
 test "the largest weights add up exactly" {
   heaviest = Preference { when: :absent("x"), weight: Int.max_value() }
   heavy = Rule { ..rule("heavy"), optional: [heaviest, heaviest] }
-  expect heavy.fit(flags([])) == i128(Int.max_value()) * 2
+  expect heavy.fit_with([]) == i128(Int.max_value()) * 2
 }
