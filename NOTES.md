@@ -10,6 +10,8 @@
 - **May a proposal be confirmed after another one was?** Here it may, so that two speakers can
   overlap, unless its rule has spoken since or its response has become unavailable. Its conditions
   and its rank aren't judged again.
+- **What if a follow-up is queued while one for the same occasion waits?** Here the newer one
+  replaces it, so that unanswered ones can't pile up and then all come at once.
 
 ## What must always hold
 1. I'm only offered a response whose rule is for this occasion and has all its required facts.

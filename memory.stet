@@ -1,10 +1,15 @@
 // All that a picker remembers.
 
 import ./facts { Facts }
+import ./follow_ups { Pending }
 import ./history { History }
 import ./rules { Response, Rule }
 
-pub type Memory { pub readonly facts: Facts = Map(), pub readonly history: History = History.new() }
+pub type Memory {
+  pub readonly facts: Facts = Map(),
+  pub readonly history: History = History.new(),
+  pub readonly follow_ups: List<Pending> = [],
+}
 
 pub fn Memory.new() -> Memory { Memory {} }
 
@@ -13,4 +18,18 @@ internal fn Memory.record(edit self, rule: Rule, response: Response, now: Moment
 
   @history.record(rule, response, now)
   for change in rule.remember { change.apply(edit @facts) }
+
+  @follow_ups.retain(pending => not pending.has_lapsed(now))
+  if (response.follow_up else rule.follow_up) is some(follow_up) {
+    // Otherwise those that nothing can answer would pile up, and then all come at once.
+    _ = @drop_follow_up(follow_up.occasion)
+    @follow_ups.push(Pending { follow_up, turn: @history.turn, queued_at: now })
+  }
+}
+
+// Returns whether one was queued for this occasion.
+internal fn Memory.drop_follow_up(edit self, occasion: Str) -> Bool {
+  before = @follow_ups.size
+  @follow_ups.retain(pending => pending.follow_up.occasion != occasion)
+  @follow_ups.size < before
 }

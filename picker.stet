@@ -2,6 +2,7 @@
 
 import random
 import ./facts { Facts, Known }
+import ./follow_ups { Pending }
 import ./history { Turn }
 import ./memory { Memory }
 import ./rulebook { Rulebook }
@@ -10,10 +11,12 @@ import ./rules { Response, Rule }
 // An available rule, how well it fits, and the response that it would give.
 pub data Candidate { rule: Frozen<Rule>, fit: i128, response: Response }
 
-// The runners-up are all the other available rules that apply, best first.
+// The runners-up are all the other available rules that apply, best first. `answers` is the
+// follow-up that the proposal was made for, if any.
 pub type Proposal {
   pub readonly best: Candidate,
   pub readonly runners_up: List<Candidate>,
+  pub readonly answers: Pending? = none,
   made_after: Turn,
 }
 
@@ -39,19 +42,8 @@ pub fn Picker.new(take book: Rulebook, take memory: Memory = Memory.new()) -> Pi
 // Proposes the best available response, or none if there isn't one. `roll` is any random number,
 // which settles ties between rules and chooses within a pool.
 pub fn Picker.propose(self, occasion: Str, facts: Facts, now: Moment, roll: Int) -> Proposal? {
-  spec rules = @book.rules_for(occasion)
-
-  claim (result is none) == every rule in rules { not @can_answer(rule, facts, now) }
-  claim if result is some(proposal) {
-    rules.has(proposal.best.rule) and @is_sound(proposal.best, facts, now)
-  }
-
-  // No rule that could have answered fits better than the winner.
-  claim if result is some(proposal) {
-    every rule in rules {
-      if @can_answer(rule, facts, now) { rule.fit(@known(facts)) <= proposal.best.fit }
-    }
-  }
+  claim (result is none) == @is_silent(occasion, facts, now)
+  claim if result is some(proposal) { @is_best(proposal.best, occasion, facts, now) }
 
   var rng = random.new(roll)
   var ranked = @candidates(@book.rules_for(occasion), facts, now, edit rng)
@@ -61,9 +53,40 @@ pub fn Picker.propose(self, occasion: Str, facts: Facts, now: Moment, roll: Int)
   Proposal { best, runners_up: ranked, made_after: @memory.history.turn }
 }
 
-// Records that the proposal's best response was given, and starts its cooldowns at `now`. A
-// proposal is stale if its rule has spoken since it was made, so it can't be confirmed twice, or if
-// its response may no longer be said.
+// Proposes a response to the follow-up that has been due longest, of those that have one. It stays
+// queued until the proposal is confirmed.
+pub fn Picker.propose_follow_up(self, facts: Facts, now: Moment, roll: Int) -> Proposal? {
+  claim (result is none) == every pending in @memory.follow_ups {
+    not pending.is_due(now) or @is_silent(pending.follow_up.occasion, facts, now)
+  }
+
+  claim if result is some(proposal) {
+    proposal.answers is some(pending)
+      and @memory.follow_ups.has(pending)
+      and now - pending.queued_at >= pending.follow_up.delay
+      and @is_best(proposal.best, pending.follow_up.occasion, facts, now)
+  }
+
+  due = @memory.follow_ups.filter(pending => pending.is_due(now))
+  for pending in due.sorted_by(each => each.due_at()) {
+    var proposal = @propose(pending.follow_up.occasion, facts, now, roll) else continue
+    proposal.answers = pending
+    return proposal
+  }
+
+  none
+}
+
+// Drops the follow-up for an occasion, and returns whether one was queued.
+pub fn Picker.cancel_follow_up(edit self, occasion: Str) -> ignorable Bool {
+  @memory.drop_follow_up(occasion)
+}
+
+// Records that the proposal's best response was given at `now`. That starts its cooldowns, changes
+// the remembered facts and queues its follow-up.
+//
+// A proposal is stale if its rule has spoken since it was made (so it can't be confirmed twice), if
+// its response may no longer be said, or if the follow-up that it answers is no longer due.
 pub fn Picker.confirm(edit self, proposal: Proposal, now: Moment) fails Refusal {
   claim if fails { identical(self, old self) }
   claim if succeeds {
@@ -74,11 +97,16 @@ pub fn Picker.confirm(edit self, proposal: Proposal, now: Moment) fails Refusal 
   response = proposal.best.response
   if @memory.history.has_spoken_since(rule, proposal.made_after) { fail :stale }
   if not @memory.history.sayable(rule, now).has(response) { fail :stale }
+  if proposal.answers is some(pending) {
+    if not @memory.follow_ups.has(pending) or not pending.is_due(now) { fail :stale }
+  }
+
   if @memory.history.turn == Int.max_value() { fail :out_of_turns }
   if rule.remember.first_where(change => not change.can_apply(@memory.facts)) is some(change) {
     fail :cannot_add(change.target())
   }
 
+  if proposal.answers is some(pending) { @cancel_follow_up(pending.follow_up.occasion) }
   @memory.record(rule, response, now)
 }
 
@@ -127,15 +155,33 @@ spec fn is_best_first(candidates: [Candidate]) -> Bool {
   }
 }
 
-pub spec fn Picker.can_answer(self, rule: Frozen<Rule>, facts: Facts, now: Moment) -> Bool {
+internal spec fn Picker.can_answer(self, rule: Frozen<Rule>, facts: Facts, now: Moment) -> Bool {
   rule.applies(@known(facts)) and @memory.history.is_available(rule.value, now)
 }
 
 // The candidate's rule applies, has the fit that's shown, and may give this response.
-pub spec fn Picker.is_sound(self, candidate: Candidate, facts: Facts, now: Moment) -> Bool {
+internal spec fn Picker.is_sound(self, candidate: Candidate, facts: Facts, now: Moment) -> Bool {
   rule = candidate.rule.value
   rule.applies(@known(facts))
     and candidate.fit == rule.fit(@known(facts))
     and rule.pool.has(candidate.response)
     and @memory.history.may_say(rule, candidate.response, now)
+}
+
+internal spec fn Picker.is_silent(self, occasion: Str, facts: Facts, now: Moment) -> Bool {
+  every rule in @book.rules_for(occasion) { not @can_answer(rule, facts, now) }
+}
+
+// The candidate can answer this occasion, and no rule that could have answered it fits better.
+internal spec fn Picker.is_best(
+  self,
+  candidate: Candidate,
+  occasion: Str,
+  facts: Facts,
+  now: Moment,
+) -> Bool {
+  rules = @book.rules_for(occasion)
+  rules.has(candidate.rule) and @is_sound(candidate, facts, now) and every rule in rules {
+    if @can_answer(rule, facts, now) { rule.fit(@known(facts)) <= candidate.fit }
+  }
 }

@@ -1,5 +1,5 @@
 import ./helpers { at, flags, line, pool_rule, rule }
-import ./rules { Preference }
+import ./rules { FollowUp, Preference }
 
 fn picker_of(rules: [Rule]) -> Picker { Picker.new(Rulebook.new(rules)) }
 
@@ -209,4 +209,73 @@ test "a counter that would overflow refuses the whole confirmation" {
   before = picker.memory
   expect picker.say() fails :cannot_add("large")
   expect picker.memory == before
+}
+
+// "idle" asks a question, which has this follow-up. "reply" and "shrug" each have one answer.
+fn conversation(follow_up: FollowUp) -> Picker {
+  picker_of([
+    Rule { ..rule("ask"), follow_up },
+    Rule { ..rule("reply"), occasion: "reply", cooldown: 1m },
+    Rule { ..rule("ouch"), occasion: "hurt", follow_up: FollowUp { occasion: "shrug", delay: 1s } },
+    Rule { ..rule("shrug"), occasion: "shrug" },
+  ])
+}
+
+// Like `say`, for a follow-up.
+fn Picker.follow(edit self, after: Duration) -> Text {
+  proposal = @propose_follow_up(Facts(), at(after), 0) else return "-"
+  @confirm(proposal, at(after))
+  proposal.best.response.id
+}
+
+test "a follow-up comes after its delay, and only once" {
+  var picker = conversation(FollowUp { occasion: "reply", delay: 2s })
+  expect picker.say() == "ask"
+  expect [picker.follow(2s - 1us), picker.follow(2s), picker.follow(1h)] == ["-", "reply", "-"]
+}
+
+test "a follow-up lapses when its patience runs out" {
+  var picker = conversation(FollowUp { occasion: "reply", delay: 2s, patience: 3s })
+  _ = picker.say()
+  proposal = picker.propose_follow_up(Facts(), at(5s), 0) else panic("it's just in time")
+  expect picker.follow(5s + 1us) == "-"
+  expect picker.confirm(proposal, at(6s)) fails :stale
+
+  _ = picker.say("hurt", 6s)
+  expect picker.memory.follow_ups.map(pending => pending.follow_up.occasion) == ["shrug"]
+}
+
+test "follow-ups come in the order that they fall due, and a blocked one waits aside" {
+  var picker = conversation(FollowUp { occasion: "reply", delay: 2s })
+  expect [picker.say(), picker.say("hurt")] == ["ask", "ouch"]
+  expect [picker.follow(5s), picker.follow(5s)] == ["shrug", "reply"]
+
+  expect [picker.say(after: 10s), picker.say("hurt", 20s)] == ["ask", "ouch"]
+  expect [picker.follow(30s), picker.follow(30s), picker.follow(65s)] == ["shrug", "-", "reply"]
+}
+
+test "a newer follow-up for an occasion replaces the one that's waiting" {
+  var picker = conversation(FollowUp { occasion: "shrug", delay: 2s })
+  expect [picker.say(), picker.say(after: 1s)] == ["ask", "ask"]
+  expect [picker.follow(2s), picker.follow(3s), picker.follow(3s)] == ["-", "shrug", "-"]
+}
+
+test "a canceled follow-up can't be answered" {
+  var picker = conversation(FollowUp { occasion: "reply" })
+  _ = picker.say()
+  proposal = picker.propose_follow_up(Facts(), at(0s), 0) else panic("it's due")
+  expect picker.cancel_follow_up("reply")
+  expect not picker.cancel_follow_up("reply")
+  expect picker.confirm(proposal, at(0s)) fails :stale
+}
+
+test "a response's own follow-up overrides its rule's, and follow-ups can chain" {
+  ask = Response { ..line("ask"), follow_up: FollowUp { occasion: "reply" } }
+  again = FollowUp { occasion: "idle" }
+  var picker = picker_of([
+    Rule { ..pool_rule("ask", [ask]), follow_up: again },
+    Rule { ..rule("reply"), occasion: "reply", follow_up: again },
+  ])
+
+  expect [picker.say(), picker.follow(0s), picker.follow(0s)] == ["ask", "reply", "ask"]
 }

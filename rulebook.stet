@@ -10,6 +10,7 @@ pub type Mistake =
   | conflicting_response(id: Text)
   | duplicate_change(fact: Text)
   | not_a_counter(fact: Text)
+  | unknown_follow_up(occasion: Text)
 
 pub data InvalidRule { rule: Text, mistake: Mistake }
 
@@ -24,6 +25,7 @@ InvalidRule is Shown {
       :duplicate_change(fact) => "changes the fact \"{fact}\" twice"
       :not_a_counter(fact) =>
         "adds to \"{fact}\", which a rule sets to something other than a number"
+      :unknown_follow_up(occasion) => "follows up with \"{occasion}\", which no rule answers"
     }
 
     "the rule \"{@rule}\" {reason}"
@@ -50,7 +52,11 @@ pub fn Rulebook.new(rules: [Rule]) -> Rulebook fails InvalidRule {
     }
   }
 
-  var checker = Checker { non_numbers: facts_set_to_non_numbers(rules) }
+  var checker = Checker {
+    occasions: Set.of(rules.map(rule => rule.occasion)),
+    non_numbers: facts_set_to_non_numbers(rules),
+  }
+
   for rule in rules {
     if checker.find_mistake(rule) is some(mistake) { fail InvalidRule { rule: rule.name, mistake } }
   }
@@ -66,6 +72,7 @@ pub fn Rulebook.rules_for(self, occasion: Str) -> [Frozen<Rule>] {
 
 // `names` and `responses` are those of the rules that have been checked so far.
 type Checker {
+  occasions: Set<Text>,
   non_numbers: Set<Text>,
   names: Set<Text> = Set(),
   responses: Map<Text, Response> = Map(),
@@ -84,6 +91,12 @@ fn Checker.find_mistake(edit self, rule: Rule) -> Mistake? {
     if @responses.get_or_insert(response.id, response) != response {
       return :conflicting_response(response.id)
     }
+  }
+
+  var follow_ups = rule.pool.filter_map(response => response.follow_up)
+  if rule.follow_up is some(follow_up) { follow_ups.push(follow_up) }
+  for follow_up in follow_ups {
+    if not @occasions.has(follow_up.occasion) { return :unknown_follow_up(follow_up.occasion) }
   }
 
   var changed = Set<Text>()

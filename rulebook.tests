@@ -1,4 +1,5 @@
 import ./helpers { line, pool_rule, rule }
+import ./rules { FollowUp }
 
 test "rules are found by their occasion" {
   book = Rulebook.new([rule("a"), Rule { ..rule("b"), occasion: "hurt" }, rule("c")])
@@ -35,4 +36,12 @@ test "changes that couldn't be made are mistakes" {
     == `the rule "a" adds to "x", which a rule sets to something other than a number`
   expect complaint([Rule { ..rule("a"), remember: [:forget("x"), :add("x", 1)] }])
     == `the rule "a" changes the fact "x" twice`
+}
+
+test "a follow-up needs a rule that answers it" {
+  follow_up = FollowUp { occasion: "reply" }
+  asks =
+    each(Rule { ..rule("a"), follow_up }, pool_rule("a", [Response { ..line("a"), follow_up }]))
+  expect complaint([asks]) == `the rule "a" follows up with "reply", which no rule answers`
+  expect complaint([asks, Rule { ..rule("b"), occasion: "reply" }]) is none
 }

@@ -9,8 +9,18 @@ pub type Span = time.Seconds where it >= 0s
 // A condition that a rule doesn't need, but that makes it fit better.
 pub data Preference { when: Condition, weight: Weight = 1 }
 
+// An occasion to raise `delay` after a confirmation. If it has a `patience`, it lapses once it has
+// been due for longer than that.
+pub data FollowUp { occasion: Text, delay: Span = 0s, patience: Span? = none }
+
 // A response is known by its id, so rules that list the same id share that response.
-pub data Response { id: Text, text: Text, once: Bool = false, cooldown: Span = 0s }
+pub data Response {
+  id: Text,
+  text: Text,
+  once: Bool = false,
+  cooldown: Span = 0s,
+  follow_up: FollowUp? = none,
+}
 
 pub data Rule {
   name: Text,
@@ -21,6 +31,7 @@ pub data Rule {
   once: Bool = false,
   cooldown: Span = 0s,
   remember: List<Change> = [],
+  follow_up: FollowUp? = none,  // For the responses that have none of their own.
 }
 
 internal fn Rule.applies(self, facts: Known) -> Bool {
