@@ -1,6 +1,9 @@
 // Facts, the conditions that rules put on them, and the changes that rules make to them.
 
+import json { Json }
+
 pub type Value = flag(Bool) | number(Int) | text(Text)
+pub Value is Json { tag = :untagged }
 
 // Facts by name.
 pub type Facts = Map<Text, Value>

@@ -1,5 +1,6 @@
 // What has been said, and so what may be said next.
 
+import json { Json }
 import ./rules { Response, Rule, Span }
 
 // Confirmations are numbered from 1, and 0 stands for the time before the first.
@@ -12,14 +13,16 @@ data RuleUse { turn: Turn, at: Moment, round_start: Turn }
 
 // The latest use of each response, by id, and of each rule, by name.
 pub type History {
-  pub readonly turn: Turn = 0,
-  responses: Map<Text, ResponseUse> = Map(),
-  rules: Map<Text, RuleUse> = Map(),
+  pub readonly turn: Turn,
+  responses: Map<Text, ResponseUse>,
+  rules: Map<Text, RuleUse>,
 }
   claim every _, use in @responses { 1 <= use.turn <= @turn }
   claim every _, use in @rules { 1 <= use.round_start <= use.turn <= @turn }
 
-internal fn History.new() -> History { History {} }
+pub History is Json
+
+internal fn History.new() -> History { History { turn: 0, responses: Map(), rules: Map() } }
 
 pub fn History.has_said(self, response_id: Str) -> Bool { @responses.has(response_id) }
 

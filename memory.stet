@@ -1,17 +1,27 @@
 // All that a picker remembers.
 
+import json { Json }
 import ./facts { Facts }
 import ./follow_ups { Pending }
 import ./history { History }
 import ./rules { Response, Rule }
 
+// The fields have no defaults, so that a damaged save can't be read as if nothing had been said.
 pub type Memory {
-  pub readonly facts: Facts = Map(),
-  pub readonly history: History = History.new(),
-  pub readonly follow_ups: List<Pending> = [],
+  pub readonly facts: Facts,
+  pub readonly history: History,
+  pub readonly follow_ups: List<Pending>,
 }
 
-pub fn Memory.new() -> Memory { Memory {} }
+pub Memory is Json { is_saved = true }
+
+pub fn Memory.new() -> Memory {
+  Memory { facts: Map(), history: History.new(), follow_ups: [] }
+}
+
+pub fn Memory.to_json(self) -> Text { json.encode(self) }
+
+pub fn Memory.from_json(source: [u8]) -> Memory fails json.Error { json.decode<Memory>(source) }
 
 internal fn Memory.record(edit self, rule: Rule, response: Response, now: Moment) {
   require @history.turn < Int.max_value()

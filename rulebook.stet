@@ -1,5 +1,6 @@
 // A set of rules that has been checked for mistakes, and indexed by occasion.
 
+import json
 import ./rules { Response, Rule }
 
 pub type Mistake =
@@ -63,6 +64,12 @@ pub fn Rulebook.new(rules: [Rule]) -> Rulebook fails InvalidRule {
 
   frozen = rules.map(rule => Frozen.of(rule))
   Rulebook { by_occasion: Frozen.of(frozen.group_by(rule => rule.occasion)) }
+}
+
+// Reads a JSON list of rules. An unknown field is an error, since skipping a misspelled "once" or
+// "required" would silently change what a rule means.
+pub fn Rulebook.from_json(source: [u8]) -> Rulebook fails json.Error | InvalidRule {
+  Rulebook.new(json.decode_strict<List<Rule>>(source))
 }
 
 // Returns the rules for an occasion, in the order that they were given.

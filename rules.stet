@@ -1,5 +1,6 @@
 // Rules as their author writes them, and how well one fits the facts.
 
+import json { Json }
 import time
 import ./facts { Change, Condition, Known }
 
@@ -22,7 +23,7 @@ pub data Response {
   follow_up: FollowUp? = none,
 }
 
-pub data Rule {
+pub data Rule is Json {
   name: Text,
   occasion: Text,
   required: List<Condition> = [],
