@@ -1,0 +1,243 @@
+// Runs random rules through long sessions, beside a slow model that calls none of the package's
+// logic. Proposals are confirmed at once, late, twice or never.
+
+import random { Rng }
+import remarks {
+  Change, Condition, Facts, FollowUp, Memory, Picker, Preference, Proposal, Response, Rule,
+  Rulebook, Value,
+}
+
+data Said { rule: Text, response: Text, at: Moment }
+data Waiting { serial: Int, occasion: Text, from: Moment, until: Moment? }
+
+type Model {
+  rules: List<Rule>,
+  log: List<Said> = [],
+  dealt: Map<Text, List<Text>> = Map(),  // By rule, the responses said since its pool was refilled.
+  remembered: Facts = Map(),
+  waiting: List<Waiting> = [],
+}
+
+fn Model.holds(self, condition: Condition, current: Facts) -> Bool {
+  var all = copy @remembered
+  for name, value in current { all[name] = value }
+  match condition {
+    :absent(name) => not all.has(name)
+    :present(name) => all.has(name)
+    :equals(name, value) => all.has(name) and all[name] == value
+    :differs(name, value) => all.has(name) and all[name] != value
+    :one_of(name, values) => all.has(name) and values.has(all[name])
+    :at_least(name, low) => all.has(name) and all[name] is :number(n) and low <= n
+    :at_most(name, high) => all.has(name) and all[name] is :number(n) and n <= high
+    :between(name, low, high) => all.has(name) and all[name] is :number(n) and low <= n <= high
+  }
+}
+
+fn Model.is_gone(self, response: Response) -> Bool {
+  response.once and @log.any(said => said.response == response.id)
+}
+
+fn Model.undealt(self, rule: Rule) -> List<Response> {
+  rule.pool.filter(response => {
+    not @is_gone(response) and not (@dealt.get(rule.name) is some(ids) and ids.has(response.id))
+  })
+}
+
+fn Said.blocks(self, once: Bool, cooldown: Duration, now: Moment) -> Bool {
+  once or (cooldown != 0s and now < @at + cooldown)
+}
+
+fn Model.allows(self, rule: Rule, response: Response, now: Moment) -> Bool {
+  for said in @log {
+    if said.rule == rule.name and said.blocks(rule.once, rule.cooldown, now) { return false }
+    if said.response == response.id and said.blocks(response.once, response.cooldown, now) {
+      return false
+    }
+  }
+
+  left = @undealt(rule)
+  if left.is_empty() { rule.pool.has(response) } else { left.has(response) }
+}
+
+// The fit of each rule that could answer, by name.
+fn Model.fits(self, occasion: Str, facts: Facts, now: Moment) -> Map<Text, i128> {
+  var fits = Map<Text, i128>()
+  for rule in @rules {
+    if rule.occasion != occasion or rule.required.any(each => not @holds(each, facts)) { continue }
+    if not rule.pool.any(response => @allows(rule, response, now)) { continue }
+    met = rule.optional.filter(each => @holds(each.when, facts))
+    fits[rule.name] = rule.required.size + met.sum(each => Int(each.weight))
+  }
+
+  fits
+}
+
+fn Model.due(self, now: Moment) -> List<Waiting> {
+  @waiting.filter(each => each.from <= now <= (each.until else now)).sorted_by(each => each.from)
+}
+
+// A proposal, with how much had been said when it was made.
+data Offer { proposal: Proposal, log_size: Int, answers: Waiting? }
+
+// Returns whether the offer was accepted.
+fn Model.confirm(edit self, offer: Offer, now: Moment) -> Bool {
+  rule = offer.proposal.best.rule.value
+  response = offer.proposal.best.response
+  if @log[offer.log_size..].any(said => said.rule == rule.name) { return false }
+  if not @allows(rule, response, now) { return false }
+  if offer.answers is some(answered) and not @due(now).has(answered) { return false }
+
+  if @undealt(rule).is_empty() { @dealt[rule.name] = [] }
+  for each in @rules { @dealt.get_or_insert(each.name, []).push(response.id) }
+  @log.push(Said { rule: rule.name, response: response.id, at: now })
+
+  for change in rule.remember {
+    match change {
+      :set(name, value) => @remembered[name] = value
+      :forget(name) => @remembered.swap_remove(name)
+      :add(name, amount) => {
+        before = if @remembered.get(name) is some(:number(n)) { n } else { 0 }
+        @remembered[name] = :number(before + amount)
+      }
+    }
+  }
+
+  @waiting.retain(each => each != offer.answers and now <= (each.until else now))
+  if (response.follow_up else rule.follow_up) is some(next) {
+    from = now + next.delay
+    until = next.patience.map(patience => from + patience)
+    @waiting.retain(each => each.occasion != next.occasion)
+    @waiting.push(Waiting { serial: @log.size, occasion: next.occasion, from, until })
+  }
+
+  true
+}
+
+fn Model.expect_ranking(self, proposed: Proposal?, occasion: Str, facts: Facts, now: Moment) {
+  fits = @fits(occasion, facts, now)
+  expect (proposed is none) == fits.is_empty()
+  proposal = proposed else return
+
+  var ranked = copy proposal.runners_up
+  ranked.insert(0, proposal.best)
+  expect Map.of(ranked, each => (each.rule.name, each.fit)) == fits
+  expect ranked.map(each => each.fit) == fits.values().sorted().reversed()
+  expect ranked.all(each => @allows(each.rule.value, each.response, now))
+}
+
+// There are few names and values, so that rules and facts often meet.
+fn some_occasion(edit rng: Rng) -> Text { "occasion {rng.below(3)}" }
+
+fn some_value(edit rng: Rng) -> Value {
+  match rng.below(6) {
+    0 => :flag(true)
+    1 => :text("1")
+    else => :number(rng.below(3))
+  }
+}
+
+fn some_facts(edit rng: Rng) -> Facts {
+  Map.of_pairs(List.filled_by(rng.below(4), _ => ("fact {rng.below(3)}", some_value(edit rng))))
+}
+
+fn some_condition(edit rng: Rng, fact: Text) -> Condition {
+  match rng.below(8) {
+    0 => :equals(fact, some_value(edit rng))
+    1 => :differs(fact, some_value(edit rng))
+    2 => :one_of(fact, [some_value(edit rng), some_value(edit rng)])
+    3 => :at_least(fact, rng.below(3))
+    4 => :at_most(fact, rng.below(3))
+    5 => :between(fact, rng.below(2), rng.below(3))
+    6 => :present(fact)
+    else => :absent(fact)
+  }
+}
+
+fn some_change(edit rng: Rng, fact: Text) -> Change {
+  match rng.below(3) {
+    0 => :set(fact, :number(rng.below(3)))
+    1 => :add(fact, rng.below(3) - 1)
+    else => :forget(fact)
+  }
+}
+
+fn some_span(edit rng: Rng) -> Duration {
+  if rng.chance(0.5) { 0s } else { rng.below(6) * 1s }
+}
+
+fn some_follow_up(edit rng: Rng) -> FollowUp? {
+  if rng.chance(0.6) { return none }
+  var follow_up = FollowUp { occasion: some_occasion(edit rng), delay: some_span(edit rng) }
+  if rng.chance(0.5) { follow_up.patience = rng.below(6) * 1s }
+  follow_up
+}
+
+fn some_rules(edit rng: Rng) -> List<Rule> {
+  responses = List.filled_by(12, n => Response {
+    id: "response {n}",
+    text: "Text {n}",
+    once: rng.chance(0.2),
+    cooldown: some_span(edit rng),
+    follow_up: some_follow_up(edit rng),
+  })
+
+  List.filled_by(3 + rng.below(8), n => Rule {
+    name: "rule {n}",
+    occasion: "occasion {n % 3}",
+    required: List.filled_by(rng.below(3), k => some_condition(edit rng, "fact {k}")),
+    optional: List.filled_by(rng.below(3), k => {
+      Preference { when: some_condition(edit rng, "fact {2 - k}"), weight: rng.below(3) }
+    }),
+    pool: rng.sample(responses, 1 + n % 4),
+    once: rng.chance(0.1),
+    cooldown: some_span(edit rng),
+    remember: List.filled_by(rng.below(3), k => some_change(edit rng, "fact {k}")),
+    follow_up: some_follow_up(edit rng),
+  })
+}
+
+// Makes a proposal for an occasion or a follow-up, and checks it against the model.
+fn checked_offer(picker: Picker, model: Model, now: Moment, edit rng: Rng) -> Offer? {
+  facts = some_facts(edit rng)
+  roll = rng.below(1000)
+  if rng.chance(0.6) {
+    occasion = some_occasion(edit rng)
+    proposed = picker.propose(occasion, facts, now, roll)
+    model.expect_ranking(proposed, occasion, facts, now)
+    return Offer { proposal: try proposed, log_size: model.log.size, answers: none }
+  }
+
+  due = model.due(now).filter(each => not model.fits(each.occasion, facts, now).is_empty())
+  proposed = picker.propose_follow_up(facts, now, roll)
+  expect (proposed is none) == due.is_empty()
+  proposal = try proposed
+  model.expect_ranking(proposal, due[0].occasion, facts, now)
+  Offer { proposal, log_size: model.log.size, answers: due[0] }
+}
+
+test "a picker agrees with the model" (seed: Int) {
+  var rng = random.new(seed), now = Moment.epoch(), offers = List<Offer>()
+  var model = Model { rules: some_rules(edit rng) }
+  var picker = Picker.new(Rulebook.new(model.rules))
+  for _ in 0..120 {
+    now += (rng.below(4) - 1) * 1s  // Sometimes the clock goes back.
+    if rng.chance(0.05) {
+      picker = Picker.new(picker.book, Memory.from_json(picker.memory.to_json()))
+    }
+
+    if checked_offer(picker, model, now, edit rng) is some(offer) { offers.push(offer) }
+    recent = offers.last_items(if rng.chance(0.7) { 1 } else { 4 })
+    offer = rng.choice(recent) else continue
+    if rng.chance(0.2) { continue }
+
+    if model.confirm(offer, now) {
+      picker.confirm(offer.proposal, now)
+    } else {
+      expect picker.confirm(offer.proposal, now) fails :stale
+    }
+
+    expect picker.memory.facts == model.remembered
+    expect picker.memory.follow_ups.map(each => (each.follow_up.occasion, each.due_at()))
+      == model.waiting.map(each => (each.occasion, each.from))
+  }
+}
