@@ -28,6 +28,10 @@ pub fn History.has_said(self, response_id: Str) -> Bool { @responses.has(respons
 
 pub fn History.has_spoken(self, rule_name: Str) -> Bool { @rules.has(rule_name) }
 
+pub fn History.last_said(self, response_id: Str) -> Moment? { @responses.get(response_id)?.at }
+
+pub fn History.last_spoken(self, rule_name: Str) -> Moment? { @rules.get(rule_name)?.at }
+
 internal fn History.has_spoken_since(self, rule: Rule, turn: Turn) -> Bool {
   @rules.get(rule.name) is some(use) and use.turn > turn
 }
@@ -61,12 +65,12 @@ internal fn History.sayable(self, rule: Rule, now: Moment) -> List<Response> {
   }
 
   if rule.once and @has_spoken(rule.name) { return [] }
-  if is_cooling(@rules.get(rule.name)?.at, rule.cooldown, now) { return [] }
+  if is_cooling(@last_spoken(rule.name), rule.cooldown, now) { return [] }
 
   is_new_round = @is_used_up(rule)
   rule.pool.filter(response => {
     not @is_spent(response)
-      and not is_cooling(@responses.get(response.id)?.at, response.cooldown, now)
+      and not is_cooling(@last_said(response.id), response.cooldown, now)
       and (is_new_round or not @is_used(rule, response))
   })
 }

@@ -12,6 +12,7 @@ pub type Memory {
   pub readonly history: History,
   pub readonly follow_ups: List<Pending>,
 }
+  claim every pending in @follow_ups { pending.turn <= @history.turn }
 
 pub Memory is Json { is_saved = true }
 

@@ -45,6 +45,21 @@ pub fn Picker.propose(self, occasion: Str, facts: Facts, now: Moment, roll: Int)
   claim (result is none) == @is_silent(occasion, facts, now)
   claim if result is some(proposal) { @is_best(proposal.best, occasion, facts, now) }
 
+  // The runners-up are in order, and leave out no rule that could have answered.
+  claim if result is some(proposal) {
+    is_best_first(proposal.runners_up) and every other in proposal.runners_up {
+      @book.rules_for(occasion).has(other.rule) and @is_sound(other, facts, now)
+    }
+  }
+
+  claim if result is some(proposal) {
+    every rule in @book.rules_for(occasion) {
+      if @can_answer(rule, facts, now) and rule != proposal.best.rule {
+        any other in proposal.runners_up { other.rule == rule }
+      }
+    }
+  }
+
   var rng = random.new(roll)
   var ranked = @candidates(@book.rules_for(occasion), facts, now, edit rng)
   if ranked.is_empty() { return none }
@@ -91,6 +106,14 @@ pub fn Picker.confirm(edit self, proposal: Proposal, now: Moment) fails Refusal 
   claim if fails { identical(self, old self) }
   claim if succeeds {
     (old @memory.history).may_say(proposal.best.rule.value, proposal.best.response, now)
+  }
+
+  // A confirmed response's follow-up is queued.
+  spec next = proposal.best.response.follow_up else proposal.best.rule.follow_up
+  claim if succeeds and next is some(follow_up) {
+    any pending in @memory.follow_ups {
+      pending.follow_up == follow_up and pending.queued_at == now
+    }
   }
 
   rule = proposal.best.rule.value

@@ -6,6 +6,8 @@
 
 pub module
 
+must only panic explicitly
+
 import ./facts
 import ./follow_ups
 import ./history
