@@ -92,6 +92,8 @@ internal fn History.choices(self, rule: Rule, now: Moment) -> List<Response> {
 internal fn History.record(edit self, rule: Rule, response: Response, now: Moment) {
   require @turn < Int.max_value()
 
+  claim @adds_use(old self, rule, response, now)
+
   turn = @turn + 1
   round_start = if @is_used_up(rule) { turn } else { @round_start(rule) }
   @turn = turn
@@ -99,11 +101,31 @@ internal fn History.record(edit self, rule: Rule, response: Response, now: Momen
   @responses[response.id] = ResponseUse { turn, at: now }
 }
 
+// This history is `before` with one more use, and nothing forgotten.
+internal spec fn History.adds_use(
+  self,
+  before: History,
+  rule: Rule,
+  response: Response,
+  now: Moment,
+) -> Bool {
+  round_start = if before.is_used_up(rule) { @turn } else { before.round_start(rule) }
+  @turn == before.turn + 1
+    and @rules.get(rule.name) == RuleUse { turn: @turn, at: now, round_start }
+    and @responses.get(response.id) == ResponseUse { turn: @turn, at: now }
+    and (every name: Text {
+      name == rule.name or @rules.get(name) == before.rules.get(name)
+    })
+    and every id: Text {
+      id == response.id or @responses.get(id) == before.responses.get(id)
+    }
+}
+
 fn History.last_turn(self, response: Response) -> Turn { @responses.get(response.id)?.turn else 0 }
 
 fn History.round_start(self, rule: Rule) -> Turn { @rules.get(rule.name)?.round_start else 1 }
 
-fn History.is_used(self, rule: Rule, response: Response) -> Bool {
+internal fn History.is_used(self, rule: Rule, response: Response) -> Bool {
   @last_turn(response) >= @round_start(rule)
 }
 

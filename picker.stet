@@ -108,6 +108,15 @@ pub fn Picker.confirm(edit self, proposal: Proposal, now: Moment) fails Refusal 
     (old @memory.history).may_say(proposal.best.rule.value, proposal.best.response, now)
   }
 
+  claim if succeeds {
+    @memory.history.adds_use(
+      old @memory.history,
+      proposal.best.rule.value,
+      proposal.best.response,
+      now,
+    )
+  }
+
   // A confirmed response's follow-up is queued.
   spec next = proposal.best.response.follow_up else proposal.best.rule.follow_up
   claim if succeeds and next is some(follow_up) {

@@ -3,9 +3,11 @@
 // Each law makes any series of calls, with any proposals at any times, so it also covers proposals
 // that are stale or from another rulebook, and a clock that goes back.
 
-import ./facts { Facts }
+import ./facts { Facts, Known }
 import ./follow_ups { Pending }
 import ./picker { Picker, Proposal }
+import ./rulebook { Rulebook }
+import ./rules { Response, Rule }
 
 pub data Confirmation { proposal: Proposal, at: Moment }
 
@@ -14,6 +16,17 @@ pub type Step = confirm(Confirmation) | cancel(occasion: Text)
 
 // Returns the step's confirmation if it has one and it's accepted.
 fn run(edit picker: Picker, step: Step) -> Confirmation? {
+  spec before = old picker.memory.history
+
+  claim if result is some(done) {
+    best = done.proposal.best
+    step == :confirm(done)
+      and before.may_say(best.rule.value, best.response, done.at)
+      and picker.memory.history.adds_use(before, best.rule.value, best.response, done.at)
+  } else {
+    identical(picker.memory.history, before)
+  }
+
   match step {
     :confirm(confirmation) => {
       picker.confirm(confirmation.proposal, confirmation.at) catch _ { return none }
@@ -66,6 +79,51 @@ pub fn next_use_of_rule(edit picker: Picker, first: Confirmation, steps: [Step])
   none
 }
 
+// A rule never gets more than one use ahead with one response while it neglects another of its
+// pool, unless that one is spent. This counts how often the rule gives `favored`, and how often any
+// rule gives `neglected`.
+pub fn count_uses(
+  take book: Rulebook,
+  rule: Rule,
+  favored: Response,
+  neglected: Response,
+  steps: [Step],
+) -> (Int, Int) {
+  require rule.pool.has(favored) and rule.pool.has(neglected)
+
+  // No other rule goes by this one's name.
+  require every step in steps {
+    if step is :confirm(next) and next.proposal.best.rule.name == rule.name {
+      next.proposal.best.rule.value == rule
+    }
+  }
+
+  claim result.0 <= result.1 + 1 or (neglected.once and result.1 > 0)
+
+  var picker = Picker.new(book), favored_uses = 0, neglected_uses = 0
+  for done, step in steps {
+    invariant 0 <= favored_uses <= done and 0 <= neglected_uses <= done
+    invariant picker.memory.history.has_said(neglected.id) == (neglected_uses > 0)
+
+    // Leaving out the round that's under way, `favored` isn't ahead at all.
+    invariant (neglected.once and neglected_uses > 0)
+      or favored_uses - uses_this_round(picker, rule, favored)
+        <= neglected_uses - uses_this_round(picker, rule, neglected)
+
+    next = run(edit picker, step) else continue
+    best = next.proposal.best
+    if best.rule.name == rule.name and best.response.id == favored.id { favored_uses += 1 }
+    if best.response.id == neglected.id { neglected_uses += 1 }
+  }
+
+  (favored_uses, neglected_uses)
+}
+
+spec fn uses_this_round(picker: Picker, rule: Rule, response: Response) -> Int {
+  if picker.memory.history.is_used(rule, response) { 1 } else { 0 }
+}
+
+// A follow-up that has been answered can't be answered again.
 pub fn is_answered_twice(edit picker: Picker, first: Confirmation, steps: [Step]) -> Bool {
   claim not result
 
@@ -94,4 +152,12 @@ pub fn is_stale_at_once(
   proposal = picker.propose(occasion, facts, now, roll) else return false
   picker.confirm(proposal, now) catch refusal { return refusal is :stale }
   false
+}
+
+// Other things being equal, the rule that requires more fits better.
+pub proof fn particular_fits_better(general: Rule, particular: Rule, facts: Known) {
+  require particular.required.size > general.required.size
+  require particular.optional == general.optional or general.optional.is_empty()
+
+  claim particular.fit(facts) > general.fit(facts)
 }
