@@ -1,0 +1,40 @@
+// Runs rulebooks far larger than a game's, and prints how long each takes.
+
+import remarks { Facts, Memory, Picker, Response, Rule, Rulebook }
+
+fn numbered_rule(n: Int, occasions: Int, pool_size: Int) -> Rule {
+  Rule {
+    name: "rule {n}",
+    occasion: "occasion {n % occasions}",
+    required: List.filled_by(n % 5, k => :absent("fact {k}")),
+    pool: List.filled_by(pool_size, k => Response { id: "{n}.{k}", text: "Line {k} of rule {n}" }),
+    remember: [:add("uses of {n}", 1)],
+  }
+}
+
+// Speaks as many times as there are turns, and panics unless each response is a new one.
+fn run(title: Str, rules: [Rule], occasions: Int, turns: Int) {
+  started = Clock.monotonic()
+  var picker = Picker.new(Rulebook.new(rules)), said = Set<Text>()
+  loaded = Clock.monotonic()
+  now = Moment.epoch()
+  for turn in 0..turns {
+    proposal = picker.propose("occasion {turn % occasions}", Facts(), now, turn)
+      else panic("there are responses left")
+    picker.confirm(proposal, now)
+    if not said.add(proposal.best.response.id) { panic("a response came back too soon") }
+  }
+
+  per_turn = (Clock.monotonic() - loaded) / turns
+  if Memory.from_json(picker.memory.to_json()) != picker.memory { panic("the save lost something") }
+  Console.print("{title}: {loaded - started} to load, {per_turn} a turn")
+}
+
+fn main() {
+  many = List.filled_by(100_000, n => Rule { ..numbered_rule(n, 1000, 4), cooldown: 1h })
+  run("100,000 rules for 1,000 occasions", many, occasions: 1000, turns: 10_000)
+
+  crowded = List.filled_by(100_000, n => Rule { ..numbered_rule(n, 1, 4), once: true })
+  run("100,000 rules for one occasion", crowded, occasions: 1, turns: 5)
+  run("A pool of 2,000", [numbered_rule(0, 1, 2000)], occasions: 1, turns: 2000)
+}
