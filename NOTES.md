@@ -22,3 +22,19 @@
 5. Nothing is said again while it's cooling down.
 6. A proposal that isn't confirmed changes nothing, and nor does a confirmation that's refused.
 7. A follow-up is never early, and is answered at most once.
+
+## Other rules
+- A refilled pool doesn't begin with the response that was said last, unless no other is available.
+- If the clock goes back, cooldowns and follow-ups wait for it to catch up. What has no cooldown
+  stays available.
+- A cooldown is over at the instant that it ends. Bounds include their ends, and so does a patience.
+- A response's own follow-up is queued in place of its rule's.
+- A follow-up that nothing can answer yet stays queued, and holds up no other. Raising its occasion
+  with `propose` doesn't answer it. One that has lapsed is dropped at the next confirmation.
+- `add` counts from the remembered value, or from 0, and ignores a current fact of the same name.
+- A rulebook refuses two rules with one name, an empty pool, a required condition or a response
+  that a rule lists twice, different responses with one id, two changes to a fact in one rule,
+  adding to a fact that a rule sets to a non-number, and a follow-up that no rule answers. In JSON it
+  also refuses an unknown field. Weights and lengths of time can't be negative.
+- Memory keeps the uses of rules and responses that have left the book, in case they come back. An
+  edited `once` or `cooldown` applies to earlier uses too.
