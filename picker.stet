@@ -44,21 +44,7 @@ pub fn Picker.new(take book: Rulebook, take memory: Memory = Memory.new()) -> Pi
 pub fn Picker.propose(self, occasion: Str, facts: Facts, now: Moment, roll: Int) -> Proposal? {
   claim (result is none) == @is_silent(occasion, facts, now)
   claim if result is some(proposal) { @is_best(proposal.best, occasion, facts, now) }
-
-  // The runners-up are in order, and leave out no rule that could have answered.
-  claim if result is some(proposal) {
-    is_best_first(proposal.runners_up) and every other in proposal.runners_up {
-      @book.rules_for(occasion).has(other.rule) and @is_sound(other, facts, now)
-    }
-  }
-
-  claim if result is some(proposal) {
-    every rule in @book.rules_for(occasion) {
-      if @can_answer(rule, facts, now) and rule != proposal.best.rule {
-        any other in proposal.runners_up { other.rule == rule }
-      }
-    }
-  }
+  claim if result is some(proposal) { @shows_the_rest(proposal, occasion, facts, now) }
 
   var rng = random.new(roll)
   var ranked = @candidates(@book.rules_for(occasion), facts, now, edit rng)
@@ -80,6 +66,7 @@ pub fn Picker.propose_follow_up(self, facts: Facts, now: Moment, roll: Int) -> P
       and @memory.follow_ups.has(pending)
       and now - pending.queued_at >= pending.follow_up.delay
       and @is_best(proposal.best, pending.follow_up.occasion, facts, now)
+      and @shows_the_rest(proposal, pending.follow_up.occasion, facts, now)
   }
 
   due = @memory.follow_ups.filter(pending => pending.is_due(now))
@@ -216,4 +203,24 @@ internal spec fn Picker.is_best(
   rules.has(candidate.rule) and @is_sound(candidate, facts, now) and every rule in rules {
     if @can_answer(rule, facts, now) { rule.fit(@known(facts)) <= candidate.fit }
   }
+}
+
+// The runners-up could all answer this occasion, are in order, and leave out no rule that could.
+internal spec fn Picker.shows_the_rest(
+  self,
+  proposal: Proposal,
+  occasion: Str,
+  facts: Facts,
+  now: Moment,
+) -> Bool {
+  rules = @book.rules_for(occasion)
+  is_best_first(proposal.runners_up)
+    and (every other in proposal.runners_up {
+      rules.has(other.rule) and @is_sound(other, facts, now)
+    })
+    and every rule in rules {
+      if @can_answer(rule, facts, now) and rule != proposal.best.rule {
+        any other in proposal.runners_up { other.rule == rule }
+      }
+    }
 }

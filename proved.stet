@@ -27,6 +27,11 @@ fn run(edit picker: Picker, step: Step) -> Confirmation? {
     identical(picker.memory.history, before)
   }
 
+  // Whatever is newly queued has a turn that no earlier follow-up had.
+  claim every pending in picker.memory.follow_ups {
+    (old picker.memory.follow_ups).has(pending) or pending.turn > before.turn
+  }
+
   match step {
     :confirm(confirmation) => {
       picker.confirm(confirmation.proposal, confirmation.at) catch _ { return none }
