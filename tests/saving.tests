@@ -1,5 +1,5 @@
 import json
-import remarks { Facts, InvalidRule, Memory, Picker, Rulebook }
+import remarks { Facts, FollowUp, InvalidRule, Memory, Picker, Response, Rule, Rulebook, Span }
 
 const rules_json = """
   [
@@ -83,4 +83,14 @@ test "a memory whose count of turns is full refuses to confirm" {
   var picker = Picker.new(Rulebook.from_json(rules_json), Memory.from_json(full))
   proposal = picker.propose("chat", Facts(), Moment.epoch(), 0) else panic("it always applies")
   expect picker.confirm(proposal, Moment.epoch()) fails :out_of_turns
+}
+
+test "a follow-up reads back exactly, however long it waits" (span: Span) {
+  delay: Span = each(span, Duration.from_seconds(Int.max_value()) - 1us)
+  follow_up = FollowUp { occasion: "idle", delay, patience: delay }
+  pool: List<Response> = [Response { id: "a", text: "" }]
+  var picker = Picker.new(Rulebook.new([Rule { name: "a", occasion: "idle", pool, follow_up }]))
+  proposal = picker.propose("idle", Facts(), Moment.epoch(), 0) else panic("it always applies")
+  picker.confirm(proposal, Moment.epoch())
+  expect restarted(picker).memory.follow_ups[0].follow_up == follow_up
 }
