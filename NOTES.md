@@ -25,6 +25,8 @@
 
 ## Other rules
 - A refilled pool doesn't begin with the response that was said last, unless no other is available.
+- Each rule refills its own pool, so one rule may repeat a shared response before another's pool is
+  used up.
 - If the clock goes back, cooldowns and follow-ups wait for it to catch up. What has no cooldown
   stays available.
 - A cooldown is over at the instant that it ends. Bounds include their ends, and so does a patience.
