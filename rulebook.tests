@@ -29,6 +29,19 @@ test "rules can share a response if they agree on it" {
     == `the rule "b" defines the response "a" differently from an earlier rule`
 }
 
+test "rules that share a response agree on every part of it" {
+  edited = each(
+    Response { ..line("x"), once: true },
+    Response { ..line("x"), cooldown: 1s },
+    Response { ..line("x"), follow_up: FollowUp { occasion: "idle" } },
+  )
+
+  (first, second) = each((line("x"), edited), (edited, line("x")))
+  other_occasion = Rule { ..pool_rule("b", [line("y"), second]), occasion: "hurt" }
+  expect complaint([pool_rule("a", [first]), rule("between"), other_occasion])
+    == `the rule "b" defines the response "x" differently from an earlier rule`
+}
+
 test "changes that couldn't be made are mistakes" {
   counts = Rule { ..rule("a"), remember: [:add("x", 1)] }
   expect complaint([counts, Rule { ..rule("b"), remember: [:set("x", :number(0))] }]) is none
@@ -38,10 +51,31 @@ test "changes that couldn't be made are mistakes" {
     == `the rule "a" changes the fact "x" twice`
 }
 
+test "no rule adds to a fact that any rule sets to a text or a flag" {
+  counts = Rule { ..rule("a"), remember: [:forget("y"), :add("x", 1)] }
+  sets = Rule { ..rule("b"), remember: [:forget("y"), :set("x", each(:text("1"), :flag(false)))] }
+  expect complaint(each([counts, sets], [sets, counts]))
+    == `the rule "a" adds to "x", which a rule sets to something other than a number`
+}
+
 test "a follow-up needs a rule that answers it" {
   follow_up = FollowUp { occasion: "reply" }
   asks =
     each(Rule { ..rule("a"), follow_up }, pool_rule("a", [Response { ..line("a"), follow_up }]))
   expect complaint([asks]) == `the rule "a" follows up with "reply", which no rule answers`
   expect complaint([asks, Rule { ..rule("b"), occasion: "reply" }]) is none
+}
+
+test "the follow-up of every response is checked, and so is one that they all override" {
+  var pool = ["x", "y", "z"].map(id => {
+    Response { ..line(id), follow_up: FollowUp { occasion: "idle" } }
+  })
+
+  expect complaint([pool_rule("a", pool)]) is none
+  unknown = FollowUp { occasion: "reply" }
+  expected = `the rule "a" follows up with "reply", which no rule answers`
+  expect complaint([Rule { ..pool_rule("a", pool), follow_up: unknown }]) == expected
+
+  pool[each(0..3)].follow_up = unknown
+  expect complaint([pool_rule("a", pool)]) == expected
 }
