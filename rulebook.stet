@@ -1,7 +1,7 @@
 // A set of rules that has been checked for mistakes, and indexed by occasion.
 
 import json
-import ./rules { Response, Rule }
+import ./rules { FollowUp, Response, Rule }
 
 pub type Mistake =
   | duplicate_name
@@ -38,6 +38,8 @@ pub type Rulebook { by_occasion: Frozen<Map<Text, List<Frozen<Rule>>>> }
 
 // Fails at the first rule that has a mistake.
 pub fn Rulebook.new(rules: [Rule]) -> Rulebook fails InvalidRule {
+  claim succeeds == is_valid(rules)
+
   // Every rule is filed under its occasion, and nothing else is.
   claim if succeeds {
     every rule in rules {
@@ -53,15 +55,7 @@ pub fn Rulebook.new(rules: [Rule]) -> Rulebook fails InvalidRule {
     }
   }
 
-  var checker = Checker {
-    occasions: Set.of(rules.map(rule => rule.occasion)),
-    non_numbers: facts_set_to_non_numbers(rules),
-  }
-
-  for rule in rules {
-    if checker.find_mistake(rule) is some(mistake) { fail InvalidRule { rule: rule.name, mistake } }
-  }
-
+  check(rules)
   frozen = rules.map(rule => Frozen.of(rule))
   Rulebook { by_occasion: Frozen.of(frozen.group_by(rule => rule.occasion)) }
 }
@@ -77,6 +71,82 @@ pub fn Rulebook.rules_for(self, occasion: Str) -> [Frozen<Rule>] {
   @by_occasion.value.get(occasion) else []
 }
 
+// What a list of rules has to be like, said without the checker's tables.
+internal spec fn is_valid(rules: [Rule]) -> Bool {
+  rules.all_distinct(rule => rule.name) and every rule in rules {
+    is_well_formed(rule)
+      and (every other in rules { agree_on_responses(rule, other) })
+      and is_answered(rule.follow_up, rules)
+      and (every response in rule.pool { is_answered(response.follow_up, rules) })
+      and every change in rule.remember {
+        if change is :add(fact, _) { not is_set_to_non_number(fact, rules) }
+      }
+  }
+}
+
+spec fn is_well_formed(rule: Rule) -> Bool {
+  not rule.pool.is_empty()
+    and rule.required.all_distinct(condition => condition)
+    and rule.pool.all_distinct(response => response.id)
+    and rule.remember.all_distinct(change => change.target())
+}
+
+spec fn agree_on_responses(a: Rule, b: Rule) -> Bool {
+  every ours in a.pool {
+    every theirs in b.pool { ours.id != theirs.id or ours == theirs }
+  }
+}
+
+spec fn is_answered(follow_up: FollowUp?, rules: [Rule]) -> Bool {
+  if follow_up is some(next) {
+    any rule in rules { rule.occasion == next.occasion }
+  } else {
+    true
+  }
+}
+
+spec fn is_set_to_non_number(fact: Str, rules: [Rule]) -> Bool {
+  any rule in rules {
+    any change in rule.remember { change is :set(name, :text(_) | :flag(_)) and name == fact }
+  }
+}
+
+fn check(rules: [Rule]) fails InvalidRule {
+  claim succeeds == is_valid(rules)
+
+  var checker = Checker {
+    occasions: Set.of(rules.map(rule => rule.occasion)),
+    non_numbers: facts_set_to_non_numbers(rules),
+  }
+
+  for at, rule in rules {
+    invariant every occasion: Text {
+      checker.occasions.has(occasion) == any each in rules { each.occasion == occasion }
+    }
+
+    invariant every fact: Text {
+      checker.non_numbers.has(fact) == is_set_to_non_number(fact, rules)
+    }
+
+    invariant every name: Text {
+      checker.names.has(name) == any done in rules[..at] { done.name == name }
+    }
+
+    invariant every done in rules[..at] {
+      every response in done.pool { checker.responses.get(response.id) == response }
+    }
+
+    invariant every id, response in checker.responses {
+      id == response.id and any done in rules[..at] { done.pool.has(response) }
+    }
+
+    invariant rules[..at].all_distinct(each => each.name)
+    invariant every done in rules[..at] { is_well_formed(done) and checker.can_follow(done) }
+
+    if checker.find_mistake(rule) is some(mistake) { fail InvalidRule { rule: rule.name, mistake } }
+  }
+}
+
 // `names` and `responses` are those of the rules that have been checked so far.
 type Checker {
   occasions: Set<Text>,
@@ -85,7 +155,37 @@ type Checker {
   responses: Map<Text, Response> = Map(),
 }
 
+spec fn Checker.can_follow(self, rule: Rule) -> Bool {
+  (if rule.follow_up is some(next) { @occasions.has(next.occasion) } else { true })
+    and (every response in rule.pool {
+      if response.follow_up is some(next) { @occasions.has(next.occasion) }
+    })
+    and every change in rule.remember {
+      if change is :add(fact, _) { not @non_numbers.has(fact) }
+    }
+}
+
 fn Checker.find_mistake(edit self, rule: Rule) -> Mistake? {
+  claim identical(@occasions, old @occasions) and identical(@non_numbers, old @non_numbers)
+  claim (result is none)
+    == (not (old @names).has(rule.name)
+      and is_well_formed(rule)
+      and (old self).can_follow(rule)
+      and every response in rule.pool {
+        if (old @responses).get(response.id) is some(earlier) { earlier == response }
+      })
+
+  claim if result is none {
+    (every name: Text {
+      @names.has(name) == (name == rule.name or (old @names).has(name))
+    })
+      and (every response in rule.pool { @responses.get(response.id) == response })
+      and every id: Text {
+        @responses.get(id) == (old @responses).get(id)
+          or any response in rule.pool { response.id == id }
+      }
+  }
+
   if not @names.add(rule.name) { return :duplicate_name }
 
   // It would count twice, and so outrank a rule that's more particular.
@@ -93,7 +193,20 @@ fn Checker.find_mistake(edit self, rule: Rule) -> Mistake? {
   if rule.pool.is_empty() { return :empty_pool }
 
   var ids = Set<Text>()
-  for response in rule.pool {
+  for at, response in rule.pool {
+    invariant every id: Text {
+      ids.has(id) == any done in rule.pool[..at] { done.id == id }
+    }
+
+    invariant rule.pool[..at].all_distinct(each => each.id)
+    invariant every done in rule.pool[..at] {
+      @responses.get(done.id) == done and ((old @responses).get(done.id) else done) == done
+    }
+
+    invariant every id: Text {
+      ids.has(id) or @responses.get(id) == (old @responses).get(id)
+    }
+
     if not ids.add(response.id) { return :duplicate_response(response.id) }
     if @responses.get_or_insert(response.id, response) != response {
       return :conflicting_response(response.id)
@@ -107,7 +220,13 @@ fn Checker.find_mistake(edit self, rule: Rule) -> Mistake? {
   }
 
   var changed = Set<Text>()
-  for change in rule.remember {
+  for at, change in rule.remember {
+    invariant every fact: Text {
+      changed.has(fact) == any done in rule.remember[..at] { done.target() == fact }
+    }
+
+    invariant rule.remember[..at].all_distinct(each => each.target())
+
     // A confirmation checks each change against the facts as they were before any of them.
     if not changed.add(change.target()) { return :duplicate_change(change.target()) }
     if change is :add(fact, _) and @non_numbers.has(fact) { return :not_a_counter(fact) }
@@ -117,6 +236,8 @@ fn Checker.find_mistake(edit self, rule: Rule) -> Mistake? {
 }
 
 fn facts_set_to_non_numbers(rules: [Rule]) -> Set<Text> {
+  claim every fact: Text { result.has(fact) == is_set_to_non_number(fact, rules) }
+
   var found = Set<Text>()
   for rule in rules {
     for change in rule.remember {
