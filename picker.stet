@@ -88,7 +88,9 @@ pub fn Picker.cancel_follow_up(edit self, occasion: Str) -> ignorable Bool {
 // the remembered facts and queues its follow-up.
 //
 // A proposal is stale if its rule has spoken since it was made (so it can't be confirmed twice), if
-// its response may no longer be said, or if the follow-up that it answers is no longer due.
+// its response may no longer be said, or if the follow-up that it answers is no longer due. It's
+// also stale if it was made at a later turn than this memory has reached, as when an earlier save
+// has been loaded since.
 pub fn Picker.confirm(edit self, proposal: Proposal, now: Moment) fails Refusal {
   claim if fails { identical(self, old self) }
   claim if succeeds {
@@ -114,6 +116,7 @@ pub fn Picker.confirm(edit self, proposal: Proposal, now: Moment) fails Refusal 
 
   rule = proposal.best.rule.value
   response = proposal.best.response
+  if proposal.made_after > @memory.history.turn { fail :stale }
   if @memory.history.has_spoken_since(rule, proposal.made_after) { fail :stale }
   if not @memory.history.sayable(rule, now).has(response) { fail :stale }
   if proposal.answers is some(pending) {
@@ -172,6 +175,11 @@ spec fn is_best_first(candidates: [Candidate]) -> Bool {
   every i in 0..candidates.size {
     every j in 0..i { candidates[j].fit >= candidates[i].fit }
   }
+}
+
+// The proposal's rule has spoken since it was made.
+internal spec fn Picker.is_overtaken(self, proposal: Proposal) -> Bool {
+  @memory.history.has_spoken_since(proposal.best.rule.value, proposal.made_after)
 }
 
 internal spec fn Picker.can_answer(self, rule: Frozen<Rule>, facts: Facts, now: Moment) -> Bool {

@@ -98,6 +98,17 @@ test "a proposal can't be confirmed twice" {
   expect picker.memory == before
 }
 
+test "a proposal is stale once an earlier save has been loaded" {
+  var picker = picker_of([rule("a")])
+  saved = picker.memory
+  expect picker.say() == "a"
+  proposal = picker.offer()
+
+  var loaded = Picker.new(picker.book, saved)
+  expect loaded.confirm(proposal, at(0s)) fails :stale
+  expect loaded.memory == saved
+}
+
 test "unrelated proposals can be confirmed in any order" {
   var picker = picker_of([rule("a"), Rule { ..rule("b"), occasion: "hurt" }])
   first = picker.offer()

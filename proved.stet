@@ -27,6 +27,10 @@ fn run(edit picker: Picker, step: Step) -> Confirmation? {
     identical(picker.memory.history, before)
   }
 
+  claim if result is some(done) {
+    not (old picker).is_overtaken(done.proposal) and picker.is_overtaken(done.proposal)
+  }
+
   // Whatever is newly queued has a turn that no earlier follow-up had.
   claim every pending in picker.memory.follow_ups {
     (old picker.memory.follow_ups).has(pending) or pending.turn > before.turn
@@ -126,6 +130,25 @@ pub fn count_uses(
 
 spec fn uses_this_round(picker: Picker, rule: Rule, response: Response) -> Int {
   if picker.memory.history.is_used(rule, response) { 1 } else { 0 }
+}
+
+// A proposal that has been confirmed can't be confirmed again.
+pub fn is_confirmed_twice(
+  edit picker: Picker,
+  first: Confirmation,
+  steps: [Step],
+  now: Moment,
+) -> Bool {
+  claim not result
+
+  if run(edit picker, :confirm(first)) is none { return false }
+  for step in steps {
+    invariant picker.is_overtaken(first.proposal)
+
+    _ = run(edit picker, step)
+  }
+
+  run(edit picker, :confirm(Confirmation { proposal: first.proposal, at: now })) is not none
 }
 
 // A follow-up that has been answered can't be answered again.
