@@ -49,6 +49,8 @@ internal fn Change.target(self) -> Str {
 
 // False for an `add` that would overflow, or whose fact isn't a number.
 internal fn Change.can_apply(self, facts: Facts) -> Bool {
+  claim result == @is_possible(facts)
+
   match self {
     :add(fact, amount) => added(facts, fact, amount) is not none
     :set(_, _) | :forget(_) => true
@@ -56,6 +58,13 @@ internal fn Change.can_apply(self, facts: Facts) -> Bool {
 }
 
 internal fn Change.apply(self, edit facts: Facts) {
+  proved require @is_possible(facts)
+
+  claim @is_made(old facts, facts)
+  claim every other: Text {
+    other == @target() or facts.get(other) == (old facts).get(other)
+  }
+
   match self {
     :set(fact, value) => facts[fact] = value
     :add(fact, amount) => {
@@ -68,4 +77,32 @@ internal fn Change.apply(self, edit facts: Facts) {
 fn added(facts: Facts, fact: Str, amount: Int) -> Int? {
   value = facts.get(fact) else return amount
   if value is :number(n) { n.checked_add(amount) } else { none }
+}
+
+internal spec fn Change.is_possible(self, facts: Facts) -> Bool {
+  :add(fact, amount) = self else return true
+  match facts.get(fact) {
+    none => true
+    some(:number(n)) => Int.min_value() <= n + amount <= Int.max_value()
+    some(:flag(_) | :text(_)) => false
+  }
+}
+
+// The fact that this change names is as it should be afterward.
+internal spec fn Change.is_made(self, before: Facts, after: Facts) -> Bool {
+  match self {
+    :set(fact, value) => after.get(fact) == value
+    :forget(fact) => not after.has(fact)
+    :add(fact, amount) => {
+      start = if before.get(fact) is some(:number(n)) { n } else { 0 }
+      after.get(fact) is some(:number(total)) and total == start + amount
+    }
+  }
+}
+
+// Each of the changes has been made, and no other fact has changed.
+internal spec fn are_made(changes: [Change], before: Facts, after: Facts) -> Bool {
+  (every change in changes { change.is_made(before, after) }) and every fact: Text {
+    after.get(fact) == before.get(fact) or any change in changes { change.target() == fact }
+  }
 }

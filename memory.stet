@@ -1,7 +1,7 @@
 // All that a picker remembers.
 
 import json { Json }
-import ./facts { Facts }
+import ./facts { Facts, are_made }
 import ./follow_ups { Pending }
 import ./history { History }
 import ./rules { Response, Rule }
@@ -26,9 +26,17 @@ pub fn Memory.from_json(source: [u8]) -> Memory fails json.Error { json.decode<M
 
 internal fn Memory.record(edit self, rule: Rule, response: Response, now: Moment) {
   require @history.turn < Int.max_value()
+  proved require rule.remember.all_distinct(change => change.target())
+  proved require every change in rule.remember { change.is_possible(@facts) }
+
+  claim are_made(rule.remember, old @facts, @facts)
 
   @history.record(rule, response, now)
-  for change in rule.remember { change.apply(edit @facts) }
+  for at, change in rule.remember {
+    invariant are_made(rule.remember[..at], old @facts, @facts)
+
+    change.apply(edit @facts)
+  }
 
   @follow_ups.retain(pending => not pending.has_lapsed(now))
   if (response.follow_up else rule.follow_up) is some(follow_up) {

@@ -1,11 +1,11 @@
 // Chooses among the rules of a rulebook, and remembers the choices that are confirmed.
 
 import random
-import ./facts { Facts, Known }
+import ./facts { Facts, Known, are_made }
 import ./follow_ups { Pending }
 import ./history { Turn }
 import ./memory { Memory }
-import ./rulebook { Rulebook }
+import ./rulebook { Rulebook, is_well_formed }
 import ./rules { Response, Rule }
 
 // An available rule, how well it fits, and the response that it would give.
@@ -19,6 +19,7 @@ pub type Proposal {
   pub readonly answers: Pending? = none,
   made_after: Turn,
 }
+  claim is_well_formed(@best.rule.value)
 
 // Why a proposal couldn't be confirmed.
 pub type Refusal = stale | cannot_add(fact: Text) | out_of_turns
@@ -104,6 +105,12 @@ pub fn Picker.confirm(edit self, proposal: Proposal, now: Moment) fails Refusal 
       proposal.best.response,
       now,
     )
+  }
+
+  spec changes = proposal.best.rule.remember
+  claim if succeeds { are_made(changes, old @memory.facts, @memory.facts) }
+  claim if succeeds {
+    every change in changes { change.is_possible(old @memory.facts) }
   }
 
   // A confirmed response's follow-up is queued.

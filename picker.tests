@@ -1,3 +1,4 @@
+import ./facts { Value }
 import ./helpers { at, flags, line, pool_rule, rule }
 import ./rules { FollowUp, Preference }
 
@@ -220,6 +221,23 @@ test "a counter that would overflow refuses the whole confirmation" {
   before = picker.memory
   expect picker.say() fails :cannot_add("large")
   expect picker.memory == before
+}
+
+test "a counter refuses to go below the least number" {
+  var picker = picker_of([Rule { ..rule("a"), remember: [:add("debt", Int.min_value())] }])
+  expect picker.say() == "a"
+  expect picker.say() fails :cannot_add("debt")
+}
+
+test "adding to what an earlier rulebook left as a text or a flag is refused" {
+  value: Value = each(:text("1"), :flag(true))
+  var earlier = picker_of([Rule { ..rule("a"), remember: [:set("x", value)] }])
+  expect earlier.say() == "a"
+
+  book = Rulebook.new([Rule { ..rule("b"), remember: [:set("y", value), :add("x", 1)] }])
+  var picker = Picker.new(book, earlier.memory)
+  expect picker.say() fails :cannot_add("x")
+  expect picker.memory == earlier.memory
 }
 
 // "idle" asks a question, which has this follow-up. "reply" and "shrug" each have one answer.

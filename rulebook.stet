@@ -35,6 +35,9 @@ InvalidRule is Shown {
 
 // A copy of a Rulebook shares its rules, so one book can serve many pickers.
 pub type Rulebook { by_occasion: Frozen<Map<Text, List<Frozen<Rule>>>> }
+  claim every _, rules in @by_occasion.value {
+    every rule in rules { is_well_formed(rule.value) }
+  }
 
 // Fails at the first rule that has a mistake.
 pub fn Rulebook.new(rules: [Rule]) -> Rulebook fails InvalidRule {
@@ -84,7 +87,7 @@ internal spec fn is_valid(rules: [Rule]) -> Bool {
   }
 }
 
-spec fn is_well_formed(rule: Rule) -> Bool {
+internal spec fn is_well_formed(rule: Rule) -> Bool {
   not rule.pool.is_empty()
     and rule.required.all_distinct(condition => condition)
     and rule.pool.all_distinct(response => response.id)
