@@ -10,9 +10,22 @@ pub fn Pending.due_at(self) -> Moment { @queued_at + @follow_up.delay }
 
 // This compares lengths of time, which are exact, since `due_at` is clamped at the end of time.
 pub fn Pending.is_due(self, now: Moment) -> Bool {
+  claim result == (now.micros() >= @due_micros() and not @has_lapsed(now))
+
   now - @queued_at >= @follow_up.delay and not @has_lapsed(now)
 }
 
 internal fn Pending.has_lapsed(self, now: Moment) -> Bool {
+  claim result
+    == (@follow_up.patience is some(limit) and now.micros() > @due_micros() + limit.micros())
+
   @follow_up.patience is some(patience) and now - @queued_at - @follow_up.delay > patience
+}
+
+// When it falls due, with no clamping.
+internal spec fn Pending.due_micros(self) -> Int { @queued_at.micros() + @follow_up.delay.micros() }
+
+// The follow-ups for every other occasion, in their order.
+internal spec fn without(queue: [Pending], occasion: Str) -> [Pending] {
+  queue.filter(pending => pending.follow_up.occasion != occasion)
 }

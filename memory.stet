@@ -2,7 +2,7 @@
 
 import json { Json }
 import ./facts { Facts, are_made }
-import ./follow_ups { Pending }
+import ./follow_ups { Pending, without }
 import ./history { History }
 import ./rules { Response, Rule }
 
@@ -29,7 +29,17 @@ internal fn Memory.record(edit self, rule: Rule, response: Response, now: Moment
   proved require rule.remember.all_distinct(change => change.target())
   proved require every change in rule.remember { change.is_possible(@facts) }
 
+  claim @history.adds_use(old @history, rule, response, now)
   claim are_made(rule.remember, old @facts, @facts)
+
+  spec live = (old @follow_ups).filter(pending => not pending.has_lapsed(now))
+  claim if (response.follow_up else rule.follow_up) is some(follow_up) {
+    @follow_ups
+      == without(live, follow_up.occasion)
+        + [Pending { follow_up, turn: @history.turn, queued_at: now }]
+  } else {
+    @follow_ups == live
+  }
 
   @history.record(rule, response, now)
   for at, change in rule.remember {
@@ -48,6 +58,8 @@ internal fn Memory.record(edit self, rule: Rule, response: Response, now: Moment
 
 // Returns whether one was queued for this occasion.
 internal fn Memory.drop_follow_up(edit self, occasion: Str) -> Bool {
+  claim @follow_ups == without(old @follow_ups, occasion)
+
   before = @follow_ups.size
   @follow_ups.retain(pending => pending.follow_up.occasion != occasion)
   @follow_ups.size < before

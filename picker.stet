@@ -2,7 +2,7 @@
 
 import random
 import ./facts { Facts, Known, are_made }
-import ./follow_ups { Pending }
+import ./follow_ups { Pending, without }
 import ./history { Turn }
 import ./memory { Memory }
 import ./rulebook { Rulebook, is_well_formed }
@@ -82,6 +82,14 @@ pub fn Picker.propose_follow_up(self, facts: Facts, now: Moment, roll: Int) -> P
 
 // Drops the follow-up for an occasion, and returns whether one was queued.
 pub fn Picker.cancel_follow_up(edit self, occasion: Str) -> ignorable Bool {
+  spec before = old @memory.follow_ups
+
+  claim result == any pending in before { pending.follow_up.occasion == occasion }
+  claim @memory.follow_ups == without(before, occasion)
+  claim identical(@memory.facts, old @memory.facts)
+  claim identical(@memory.history, old @memory.history)
+  claim identical(@book, old @book)
+
   @memory.drop_follow_up(occasion)
 }
 
@@ -118,6 +126,26 @@ pub fn Picker.confirm(edit self, proposal: Proposal, now: Moment) fails Refusal 
   claim if succeeds and next is some(follow_up) {
     any pending in @memory.follow_ups {
       pending.follow_up == follow_up and pending.queued_at == now
+    }
+  }
+
+  // Nothing else is queued, and the others keep their places, unless this answers or replaces them,
+  // or they've lapsed.
+  spec queue = old @memory.follow_ups
+  spec unanswered = if proposal.answers is some(answered) {
+    without(queue, answered.follow_up.occasion)
+  } else {
+    queue
+  }
+
+  spec live = unanswered.filter(pending => not pending.has_lapsed(now))
+  claim if succeeds {
+    if next is some(follow_up) {
+      @memory.follow_ups
+        == without(live, follow_up.occasion)
+          + [Pending { follow_up, turn: @memory.history.turn, queued_at: now }]
+    } else {
+      @memory.follow_ups == live
     }
   }
 

@@ -298,6 +298,24 @@ test "a canceled follow-up can't be answered" {
   expect picker.confirm(proposal, at(0s)) fails :stale
 }
 
+test "canceling or answering a follow-up leaves the others waiting" {
+  var picker = conversation(FollowUp { occasion: "reply" })
+  expect [picker.say(), picker.say("hurt")] == ["ask", "ouch"]
+  shrug = picker.memory.follow_ups[1]
+  if each(true, false) {
+    expect picker.cancel_follow_up("reply")
+  } else {
+    expect picker.follow(0s) == "reply"
+  }
+
+  expect picker.memory.follow_ups == [shrug]
+}
+
+test "raising a follow-up's occasion doesn't answer it" {
+  var picker = conversation(FollowUp { occasion: "shrug" })
+  expect [picker.say(), picker.say("shrug"), picker.follow(0s)] == ["ask", "shrug", "shrug"]
+}
+
 test "a response's own follow-up overrides its rule's, and follow-ups can chain" {
   ask = Response { ..line("ask"), follow_up: FollowUp { occasion: "reply" } }
   again = FollowUp { occasion: "idle" }
