@@ -46,6 +46,9 @@ pub fn Picker.propose(self, occasion: Str, facts: Facts, now: Moment, roll: Int)
   claim (result is none) == @is_silent(occasion, facts, now)
   claim if result is some(proposal) { @is_best(proposal.best, occasion, facts, now) }
   claim if result is some(proposal) { @shows_the_rest(proposal, occasion, facts, now) }
+  claim if result is some(proposal) {
+    proposal.answers is none and proposal.made_after == @memory.history.turn
+  }
 
   var rng = random.new(roll)
   var ranked = @candidates(@book.rules_for(occasion), facts, now, edit rng)
@@ -68,6 +71,21 @@ pub fn Picker.propose_follow_up(self, facts: Facts, now: Moment, roll: Int) -> P
       and now - pending.queued_at >= pending.follow_up.delay
       and @is_best(proposal.best, pending.follow_up.occasion, facts, now)
       and @shows_the_rest(proposal, pending.follow_up.occasion, facts, now)
+  }
+
+  // It's still due, and none that could be answered has been due for longer.
+  claim if result is some(proposal) and proposal.answers is some(pending) {
+    pending.is_due(now) and every other in @memory.follow_ups {
+      if other.is_due(now) and not @is_silent(other.follow_up.occasion, facts, now) {
+        pending.due_micros() <= other.due_micros()
+      }
+    }
+  }
+
+  // It's what `propose` gives for that occasion, with the same roll.
+  claim if result is some(proposal) and proposal.answers is some(pending) {
+    @propose(pending.follow_up.occasion, facts, now, roll) is some(direct)
+      and identical(proposal, Proposal { ..direct, answers: pending })
   }
 
   due = @memory.follow_ups.filter(pending => pending.is_due(now))

@@ -316,6 +316,23 @@ test "raising a follow-up's occasion doesn't answer it" {
   expect [picker.say(), picker.say("shrug"), picker.follow(0s)] == ["ask", "shrug", "shrug"]
 }
 
+test "the roll chooses among the answers to a follow-up" {
+  var picker = picker_of([
+    Rule { ..rule("ask"), follow_up: FollowUp { occasion: "reply" } },
+    Rule { ..pool_rule("one", [line("a"), line("b")]), occasion: "reply" },
+    Rule { ..pool_rule("two", [line("c"), line("d")]), occasion: "reply" },
+  ])
+
+  expect picker.say() == "ask"
+  var counts = Map<Text, Int>()
+  for roll in 0..1000 {
+    proposal = picker.propose_follow_up(Facts(), at(0s), roll) else panic("it's due")
+    counts.increment(proposal.best.response.id)
+  }
+
+  expect counts.size == 4 and counts.all((_, count) => 200 < count < 300)
+}
+
 test "a response's own follow-up overrides its rule's, and follow-ups can chain" {
   ask = Response { ..line("ask"), follow_up: FollowUp { occasion: "reply" } }
   again = FollowUp { occasion: "idle" }

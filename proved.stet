@@ -182,6 +182,20 @@ pub fn is_stale_at_once(
   false
 }
 
+// The same goes for a proposal that answers a follow-up.
+pub fn is_follow_up_stale_at_once(
+  edit picker: Picker,
+  facts: Facts,
+  now: Moment,
+  roll: Int,
+) -> Bool {
+  claim not result
+
+  proposal = picker.propose_follow_up(facts, now, roll) else return false
+  picker.confirm(proposal, now) catch refusal { return refusal is :stale }
+  false
+}
+
 // Other things being equal, the rule that requires more fits better.
 pub proof fn particular_fits_better(general: Rule, particular: Rule, facts: Known) {
   require particular.required.size > general.required.size
