@@ -120,6 +120,18 @@ pub fn Picker.cancel_follow_up(edit self, occasion: Str) -> ignorable Bool {
 // has been loaded since.
 pub fn Picker.confirm(edit self, proposal: Proposal, now: Moment) fails Refusal {
   claim if fails { identical(self, old self) }
+
+  // It's refused only for these reasons, and says which.
+  claim if (old self).is_stale(proposal, now) {
+    fails Refusal.stale
+  } else if old @memory.history.turn == Int.max_value() {
+    fails Refusal.out_of_turns
+  } else if every change in proposal.best.rule.remember { change.is_possible(old @memory.facts) } {
+    succeeds
+  } else {
+    fails Refusal.cannot_add(_)
+  }
+
   claim if succeeds {
     (old @memory.history).may_say(proposal.best.rule.value, proposal.best.response, now)
   }
@@ -133,11 +145,11 @@ pub fn Picker.confirm(edit self, proposal: Proposal, now: Moment) fails Refusal 
     )
   }
 
-  spec changes = proposal.best.rule.remember
-  claim if succeeds { are_made(changes, old @memory.facts, @memory.facts) }
   claim if succeeds {
-    every change in changes { change.is_possible(old @memory.facts) }
+    are_made(proposal.best.rule.remember, old @memory.facts, @memory.facts)
   }
+
+  claim identical(@book, old @book)
 
   // A confirmed response's follow-up is queued.
   spec next = proposal.best.response.follow_up else proposal.best.rule.follow_up
@@ -228,6 +240,16 @@ spec fn is_best_first(candidates: [Candidate]) -> Bool {
   every i in 0..candidates.size {
     every j in 0..i { candidates[j].fit >= candidates[i].fit }
   }
+}
+
+spec fn Picker.is_stale(self, proposal: Proposal, now: Moment) -> Bool {
+  best = proposal.best
+  proposal.made_after > @memory.history.turn
+    or @is_overtaken(proposal)
+    or not best.rule.pool.has(best.response)
+    or not @memory.history.may_say(best.rule.value, best.response, now)
+    or (proposal.answers is some(pending)
+      and not (@memory.follow_ups.has(pending) and pending.is_due(now)))
 }
 
 // The proposal's rule has spoken since it was made.

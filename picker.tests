@@ -343,3 +343,9 @@ test "a response's own follow-up overrides its rule's, and follow-ups can chain"
 
   expect [picker.say(), picker.follow(0s), picker.follow(0s)] == ["ask", "reply", "ask"]
 }
+
+test "each refusal has its own message" {
+  expect "{Refusal.stale}" == "the proposal is no longer available"
+  expect "{Refusal.cannot_add("x")}" == `the remembered fact "x" isn't a number, or would overflow`
+  expect "{Refusal.out_of_turns}" == "the memory can't count any more confirmations"
+}
