@@ -58,7 +58,22 @@ internal spec fn History.is_available(self, rule: Rule, now: Moment) -> Bool {
   any response in rule.pool { @may_say(rule, response, now) }
 }
 
+// Of the rule's pool, this response was said last, and the rule could give another instead.
+internal spec fn History.is_needless_repeat(
+  self,
+  rule: Rule,
+  response: Response,
+  now: Moment,
+) -> Bool {
+  @has_said(response.id)
+    and (every other in rule.pool {
+      other == response or @last_turn(other) < @last_turn(response)
+    })
+    and any other in rule.pool { other != response and @may_say(rule, other, now) }
+}
+
 internal fn History.sayable(self, rule: Rule, now: Moment) -> List<Response> {
+  claim if rule.pool.all_distinct(each => each.id) { result.all_distinct(each => each.id) }
   claim every response in result { rule.pool.has(response) and @may_say(rule, response, now) }
   claim every response in rule.pool {
     if @may_say(rule, response, now) { result.has(response) }
@@ -80,6 +95,9 @@ internal fn History.sayable(self, rule: Rule, now: Moment) -> List<Response> {
 internal fn History.choices(self, rule: Rule, now: Moment) -> List<Response> {
   claim every response in result { rule.pool.has(response) and @may_say(rule, response, now) }
   claim result.is_empty() == not @is_available(rule, now)
+  claim if rule.pool.all_distinct(each => each.id) {
+    every response in result { not @is_needless_repeat(rule, response, now) }
+  }
 
   var choices = @sayable(rule, now)
   if choices.size > 1 and @latest(rule) is some(latest) and choices.find(latest) is some(at) {

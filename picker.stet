@@ -207,6 +207,8 @@ fn Picker.candidates(
   now: Moment,
   edit rng: random.Rng,
 ) -> List<Candidate> {
+  proved require every rule in rules { is_well_formed(rule.value) }
+
   claim every candidate in result {
     rules.has(candidate.rule) and @is_sound(candidate, facts, now)
   }
@@ -261,13 +263,15 @@ internal spec fn Picker.can_answer(self, rule: Frozen<Rule>, facts: Facts, now: 
   rule.applies(@known(facts)) and @memory.history.is_available(rule.value, now)
 }
 
-// The candidate's rule applies, has the fit that's shown, and may give this response.
+// The candidate's rule applies, has the fit that's shown, and may give this response. That isn't
+// the one that was said last, unless no other is available.
 internal spec fn Picker.is_sound(self, candidate: Candidate, facts: Facts, now: Moment) -> Bool {
   rule = candidate.rule.value
   rule.applies(@known(facts))
     and candidate.fit == rule.fit(@known(facts))
     and rule.pool.has(candidate.response)
     and @memory.history.may_say(rule, candidate.response, now)
+    and not @memory.history.is_needless_repeat(rule, candidate.response, now)
 }
 
 internal spec fn Picker.is_silent(self, occasion: Str, facts: Facts, now: Moment) -> Bool {

@@ -72,6 +72,24 @@ test "a pool is used up in rounds, and nothing is said twice in a row" (rolls: [
   for i in 1..said.size { expect said[i] != said[i - 1] }
 }
 
+test "a pool of two alternates" (rolls: [Int; 12]) {
+  var picker = picker_of([pool_rule("chat", [line("a"), line("b")])])
+  said = rolls.map(roll => picker.say(roll: roll))
+  for i in 1..said.size { expect said[i] != said[i - 1] }
+}
+
+test "a new round can begin with any response but the last" {
+  var picker = picker_of([pool_rule("chat", ["a", "b", "c", "d"].map(id => line(id)))])
+  first_round = List.filled_by(4, _ => picker.say())
+  var openers = Set<Text>()
+  for roll in 0..100 {
+    proposal = picker.propose("idle", Facts(), at(0s), roll) else panic("the pool is refilled")
+    openers.add(proposal.best.response.id)
+  }
+
+  expect openers == Set.of(first_round[..3])
+}
+
 test "a pool of one repeats" {
   var picker = picker_of([rule("a")])
   expect [picker.say(), picker.say()] == ["a", "a"]
