@@ -4,7 +4,7 @@ import json { Json }
 import ./facts { Facts, are_made }
 import ./follow_ups { Pending, without }
 import ./history { History }
-import ./rules { Response, Rule }
+import ./rules { Response, Rule, Span }
 
 // The fields have no defaults, so that a damaged save can't be read as if nothing had been said.
 pub type Memory {
@@ -22,7 +22,17 @@ pub fn Memory.new() -> Memory {
 
 pub fn Memory.to_json(self) -> Text { json.encode(self) }
 
-pub fn Memory.from_json(source: [u8]) -> Memory fails json.Error { json.decode<Memory>(source) }
+pub fn Memory.from_json(source: [u8]) -> Memory fails json.Error {
+  memory = json.decode<Memory>(source)
+  _ = json.decode<SavedDelays>(source)
+  memory
+}
+
+// A rule may leave out a delay of 0, but a save never does. Reading a lost one as 0 would bring its
+// follow-up early, so a save is also read as this, which has no default.
+data SavedDelays is Json { follow_ups: List<SavedPending> }
+data SavedPending { follow_up: SavedFollowUp }
+data SavedFollowUp { delay: Span }
 
 internal fn Memory.record(edit self, rule: Rule, response: Response, now: Moment) {
   require @history.turn < Int.max_value()

@@ -1,5 +1,7 @@
 import json
-import remarks { Facts, FollowUp, InvalidRule, Memory, Picker, Response, Rule, Rulebook, Span }
+import remarks {
+  Facts, FollowUp, InvalidRule, Memory, Picker, Response, Rule, Rulebook, Span, Value,
+}
 
 const rules_json = """
   [
@@ -76,6 +78,65 @@ test "a damaged memory is refused" {
   damaged: Text =
     each(`{}`, saved[..saved.size - 1], saved.replace(`"round_start":1`, `"round_start":2`))
   expect Memory.from_json(damaged) fails json.Error { .. }
+}
+
+// What `greeted` leaves at the epoch. Users have saves like this, so it must always be readable.
+const greeted_json = """
+  \{"facts": \{"visits": 1, "met": true},
+   "history": \{"turn": 1,
+     "responses": \{"welcome": \{"turn": 1, "at": "1970-01-01T00:00:00.000Z"}},
+     "rules": \{"greet": \{"turn": 1, "at": "1970-01-01T00:00:00.000Z", "round_start": 1}}},
+   "follow_ups": [\{"follow_up": \{"occasion": "chat", "delay": 1.5},
+     "turn": 1, "queued_at": "1970-01-01T00:00:00.000Z"}]}
+  """
+
+test "an existing save is read" {
+  expect Memory.from_json(greeted_json) == greeted(Moment.epoch()).memory
+}
+
+test "a memory that has lost a field is refused" {
+  path: Str = each(
+    "facts",
+    "history",
+    "history.turn",
+    "history.responses",
+    "history.responses.welcome.turn",
+    "history.responses.welcome.at",
+    "history.rules",
+    "history.rules.greet.turn",
+    "history.rules.greet.at",
+    "history.rules.greet.round_start",
+    "follow_ups",
+    "follow_ups.0.follow_up",
+    "follow_ups.0.follow_up.occasion",
+    "follow_ups.0.follow_up.delay",
+    "follow_ups.0.turn",
+    "follow_ups.0.queued_at",
+  )
+
+  var tree = json.parse(greeted_json).tree()
+  expect tree.remove_at(path.split('.').list()) is not none
+  expect Memory.from_json(tree.json()) fails json.Error { .. }
+}
+
+test "a memory with a turn that hasn't come yet is refused" {
+  path: Str =
+    each("history.responses.welcome.turn", "history.rules.greet.turn", "follow_ups.0.turn")
+  var tree = json.parse(greeted_json).tree()
+  expect tree.put_at(path.split('.').list(), json.from_int(2))
+  expect Memory.from_json(tree.json()) fails json.Error { .. }
+}
+
+test "any name and any fact read back as they were" (name: Text, any_value: Value) {
+  value =
+    each(any_value, :number(Int.max_value()), :number(Int.min_value()), :text("1"), :text("true"))
+  pool: List<Response> = [Response { id: name, text: "" }]
+  follow_up = FollowUp { occasion: name }
+  rule = Rule { name, occasion: name, pool, remember: [:set(name, value)], follow_up }
+  var picker = Picker.new(Rulebook.new([rule]))
+  proposal = picker.propose(name, Facts(), Moment.epoch(), 0) else panic("it always applies")
+  picker.confirm(proposal, Moment.epoch())
+  expect restarted(picker).memory == picker.memory
 }
 
 test "a memory whose count of turns is full refuses to confirm" {
