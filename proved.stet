@@ -1,18 +1,20 @@
 // Laws about whole sessions. This file is only here for its proofs, and users can't import it.
 //
 // Each law makes any series of calls, with any proposals at any times, so it also covers proposals
-// that are stale or from another rulebook, and a clock that goes back.
+// that are stale or from another rulebook, and a clock that goes back. The rules may be edited
+// between any two calls.
 
 import ./facts { Facts, Known }
 import ./follow_ups { Pending }
+import ./memory { Memory }
 import ./picker { Picker, Proposal }
 import ./rulebook { Rulebook }
 import ./rules { Response, Rule }
 
 pub data Confirmation { proposal: Proposal, at: Moment }
 
-// The calls that can change a picker.
-pub type Step = confirm(Confirmation) | cancel(occasion: Text)
+// The calls that can change a picker, or carry its memory over to another rulebook.
+pub type Step = confirm(Confirmation) | cancel(occasion: Text) | switch_to(Rulebook)
 
 // Returns the step's confirmation if it has one and it's accepted.
 fn run(edit picker: Picker, step: Step) -> Confirmation? {
@@ -20,7 +22,8 @@ fn run(edit picker: Picker, step: Step) -> Confirmation? {
 
   claim if result is some(done) {
     best = done.proposal.best
-    step == :confirm(done)
+    step is :confirm(asked)
+      and asked == done
       and before.may_say(best.rule.value, best.response, done.at)
       and picker.memory.history.adds_use(before, best.rule.value, best.response, done.at)
   } else {
@@ -29,6 +32,10 @@ fn run(edit picker: Picker, step: Step) -> Confirmation? {
 
   claim if result is some(done) {
     not (old picker).is_overtaken(done.proposal) and picker.is_overtaken(done.proposal)
+  }
+
+  claim if result is some(done) and done.proposal.answers is some(pending) {
+    (old picker.memory.follow_ups).has(pending) and not picker.memory.follow_ups.has(pending)
   }
 
   // Whatever is newly queued has a turn that no earlier follow-up had.
@@ -43,6 +50,10 @@ fn run(edit picker: Picker, step: Step) -> Confirmation? {
     }
     :cancel(occasion) => {
       picker.cancel_follow_up(occasion)
+      none
+    }
+    :switch_to(book) => {
+      picker = Picker.new(book, picker.memory)
       none
     }
   }
@@ -88,6 +99,46 @@ pub fn next_use_of_rule(edit picker: Picker, first: Confirmation, steps: [Step])
   none
 }
 
+pub data Request { occasion: Text, facts: Facts, at: Moment, roll: Int }
+
+// The laws above go by the `once` and `cooldown` of the later use. Within one rulebook, those of
+// the earlier use bind too: no rule brings back what another gave as one-time, or gives it while it
+// cools down. That's so even if other books were used in between.
+pub fn is_offered_too_soon(
+  book: Rulebook,
+  take memory: Memory,
+  first: Request,
+  steps: [Step],
+  later: Request,
+) -> Bool {
+  claim not result
+
+  var picker = Picker.new(book, memory)
+  proposal = picker.propose(first.occasion, first.facts, first.at, first.roll) else return false
+  said = proposal.best.response
+  prove any rule in book.rules_for(first.occasion) { rule.pool.has(said) }
+  if run(edit picker, :confirm(Confirmation { proposal, at: first.at })) is none { return false }
+
+  var last_said = first.at
+  for step in steps {
+    invariant picker.memory.history.last_said(said.id) == last_said
+
+    if run(edit picker, step) is some(next) and next.proposal.best.response.id == said.id {
+      last_said = next.at
+    }
+  }
+
+  picker = Picker.new(book, picker.memory)
+  offer = picker.propose(later.occasion, later.facts, later.at, later.roll) else return false
+  var candidates = copy offer.runners_up
+  candidates.push(offer.best)
+  candidate = candidates.first_where(each => each.response.id == said.id) else return false
+  prove book.rules_for(later.occasion).has(candidate.rule)
+    and picker.is_sound(candidate, later.facts, later.at)
+  prove candidate.response == said by { book.ids_agree(first.occasion, later.occasion) }
+  said.once or (said.cooldown > 0s and later.at - last_said < said.cooldown)
+}
+
 // A rule never gets more than one use ahead with one response while it neglects another of its
 // pool, unless that one is spent. This counts how often the rule gives `favored`, and how often any
 // rule gives `neglected`.
@@ -100,7 +151,7 @@ pub fn count_uses(
 ) -> (Int, Int) {
   require rule.pool.has(favored) and rule.pool.has(neglected)
 
-  // No other rule goes by this one's name.
+  // No other rule goes by this one's name, so the book's edits leave this one alone.
   require every step in steps {
     if step is :confirm(next) and next.proposal.best.rule.name == rule.name {
       next.proposal.best.rule.value == rule

@@ -38,6 +38,13 @@ pub type Rulebook { by_occasion: Frozen<Map<Text, List<Frozen<Rule>>>> }
   claim every _, rules in @by_occasion.value {
     every rule in rules { is_well_formed(rule.value) }
   }
+  claim every _, ours in @by_occasion.value {
+    every _, theirs in @by_occasion.value {
+      every a in ours {
+        every b in theirs { agree_on_responses(a.value, b.value) }
+      }
+    }
+  }
 
 // Fails at the first rule that has a mistake.
 pub fn Rulebook.new(rules: [Rule]) -> Rulebook fails InvalidRule {
@@ -59,8 +66,21 @@ pub fn Rulebook.new(rules: [Rule]) -> Rulebook fails InvalidRule {
   }
 
   check(rules)
-  frozen = rules.map(rule => Frozen.of(rule))
-  Rulebook { by_occasion: Frozen.of(frozen.group_by(rule => rule.occasion)) }
+  Rulebook { by_occasion: Frozen.of(group_by_occasion(rules)) }
+}
+
+fn group_by_occasion(rules: [Rule]) -> Map<Text, List<Frozen<Rule>>> {
+  claim every rule in rules {
+    result.get(rule.occasion) is some(group) and any filed in group { filed.value == rule }
+  }
+
+  claim every occasion, group in result {
+    every filed in group {
+      filed.occasion == occasion and any rule in rules { identical(rule, filed.value) }
+    }
+  }
+
+  rules.map(rule => Frozen.of(rule)).group_by(rule => rule.occasion)
 }
 
 // Reads a JSON list of rules. An unknown field is an error, since skipping a misspelled "once" or
@@ -72,6 +92,13 @@ pub fn Rulebook.from_json(source: [u8]) -> Rulebook fails json.Error | InvalidRu
 // Returns the rules for an occasion, in the order that they were given.
 pub fn Rulebook.rules_for(self, occasion: Str) -> [Frozen<Rule>] {
   @by_occasion.value.get(occasion) else []
+}
+
+// Within a book, an id stands for one response.
+internal proof fn Rulebook.ids_agree(self, occasion: Str, other_occasion: Str) {
+  claim every a in @rules_for(occasion) {
+    every b in @rules_for(other_occasion) { agree_on_responses(a.value, b.value) }
+  }
 }
 
 // What a list of rules has to be like, said without the checker's tables.
