@@ -367,3 +367,38 @@ test "each refusal has its own message" {
   expect "{Refusal.cannot_add("x")}" == `the remembered fact "x" isn't a number, or would overflow`
   expect "{Refusal.out_of_turns}" == "the memory can't count any more confirmations"
 }
+
+fn Picker.switch_to(edit self, rules: [Rule]) { self = Picker.new(Rulebook.new(rules), @memory) }
+
+test "a cooldown that's added later runs from the latest use, even if the clock went back" {
+  var picker = picker_of([rule("a")])
+  expect [picker.say(after: 1h), picker.say(after: 5s)] == ["a", "a"]
+  picker.switch_to([each(Rule { ..rule("a"), cooldown: 10s }, pool_rule("a", [cooling("a", 10s)]))])
+  expect [picker.say(after: 14s), picker.say(after: 15s)] == ["-", "a"]
+}
+
+test "what leaves the book is still spent when it comes back" {
+  tip = each(Rule { ..rule("a"), once: true }, pool_rule("a", [one_time("a")]))
+  var picker = picker_of([tip])
+  expect picker.say() == "a"
+  picker.switch_to([rule("b")])
+  expect picker.say() == "b"
+  picker.switch_to([tip])
+  expect picker.say() == "-"
+}
+
+test "a response that joins a pool is said before the others repeat" (roll: Int) {
+  var picker = picker_of([pool_rule("chat", [line("a"), line("b")])])
+  expect [picker.say(), picker.say()].sorted() == ["a", "b"]
+  picker.switch_to([pool_rule("chat", [line("a"), line("b"), line("c")])])
+  expect picker.say(roll: roll) == "c"
+}
+
+test "a follow-up waits while the book has no rule for it" {
+  var picker = conversation(FollowUp { occasion: "reply" })
+  expect picker.say() == "ask"
+  picker.switch_to([rule("b")])
+  expect [picker.follow(1s), picker.say(after: 1s)] == ["-", "b"]
+  picker.switch_to([Rule { ..rule("back"), occasion: "reply" }])
+  expect picker.follow(2s) == "back"
+}

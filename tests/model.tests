@@ -1,14 +1,15 @@
 // Runs random rules through long sessions, beside a slow model that calls none of the package's
-// logic. Proposals are confirmed at once, late, twice or never.
+// logic. Proposals are confirmed at once, late, twice or never. Along the way, follow-ups are
+// canceled, the rules are edited, and earlier saves are loaded.
 
 import random { Rng }
 import remarks {
-  Change, Condition, Facts, FollowUp, Memory, Picker, Preference, Proposal, Response, Rule,
+  Change, Condition, Facts, FollowUp, Memory, Picker, Preference, Proposal, Refusal, Response, Rule,
   Rulebook, Value,
 }
 
 data Said { rule: Text, response: Text, at: Moment }
-data Waiting { serial: Int, occasion: Text, from: Moment, until: Moment? }
+data Waiting { serial: Int, queued_at: Moment, occasion: Text, from: Moment, until: Moment? }
 
 type Model {
   rules: List<Rule>,
@@ -38,9 +39,8 @@ fn Model.is_gone(self, response: Response) -> Bool {
 }
 
 fn Model.undealt(self, rule: Rule) -> List<Response> {
-  rule.pool.filter(response => {
-    not @is_gone(response) and not (@dealt.get(rule.name) is some(ids) and ids.has(response.id))
-  })
+  dealt: List<Text> = @dealt.get(rule.name) else @log.map(said => said.response)
+  rule.pool.filter(response => not @is_gone(response) and not dealt.has(response.id))
 }
 
 fn Said.blocks(self, once: Bool, cooldown: Duration, now: Moment) -> Bool {
@@ -48,15 +48,25 @@ fn Said.blocks(self, once: Bool, cooldown: Duration, now: Moment) -> Bool {
 }
 
 fn Model.allows(self, rule: Rule, response: Response, now: Moment) -> Bool {
-  for said in @log {
-    if said.rule == rule.name and said.blocks(rule.once, rule.cooldown, now) { return false }
-    if said.response == response.id and said.blocks(response.once, response.cooldown, now) {
-      return false
-    }
+  if @log.last_where(said => said.rule == rule.name) is some(last) {
+    if last.blocks(rule.once, rule.cooldown, now) { return false }
+  }
+
+  if @log.last_where(said => said.response == response.id) is some(last) {
+    if last.blocks(response.once, response.cooldown, now) { return false }
   }
 
   left = @undealt(rule)
   if left.is_empty() { rule.pool.has(response) } else { left.has(response) }
+}
+
+// What the rule may propose. That leaves out the last one of its pool to be said, if it can.
+fn Model.choices(self, rule: Rule, now: Moment) -> List<Response> {
+  allowed = rule.pool.filter(response => @allows(rule, response, now))
+  last = @log.last_where(said => rule.pool.any(response => response.id == said.response))
+    else return allowed
+  others = allowed.filter(response => response.id != last.response)
+  if others.is_empty() { allowed } else { others }
 }
 
 // The fit of each rule that could answer, by name.
@@ -79,16 +89,26 @@ fn Model.due(self, now: Moment) -> List<Waiting> {
 // A proposal, with how much had been said when it was made.
 data Offer { proposal: Proposal, log_size: Int, answers: Waiting? }
 
-// Returns whether the offer was accepted.
-fn Model.confirm(edit self, offer: Offer, now: Moment) -> Bool {
+fn Model.refusal(self, offer: Offer, now: Moment) -> Refusal? {
+  rule = offer.proposal.best.rule.value
+  if offer.log_size > @log.size { return :stale }
+  if @log[offer.log_size..].any(said => said.rule == rule.name) { return :stale }
+  if not @allows(rule, offer.proposal.best.response, now) { return :stale }
+  if offer.answers is some(answered) and not @due(now).has(answered) { return :stale }
+  for change in rule.remember {
+    if change is :add(name, _) and @remembered.get(name) is some(:text(_) | :flag(_)) {
+      return :cannot_add(name)
+    }
+  }
+
+  none
+}
+
+fn Model.confirm(edit self, offer: Offer, now: Moment) {
   rule = offer.proposal.best.rule.value
   response = offer.proposal.best.response
-  if @log[offer.log_size..].any(said => said.rule == rule.name) { return false }
-  if not @allows(rule, response, now) { return false }
-  if offer.answers is some(answered) and not @due(now).has(answered) { return false }
-
   if @undealt(rule).is_empty() { @dealt[rule.name] = [] }
-  for each in @rules { @dealt.get_or_insert(each.name, []).push(response.id) }
+  for name in @dealt.keys() { @dealt[name].push(response.id) }
   @log.push(Said { rule: rule.name, response: response.id, at: now })
 
   for change in rule.remember {
@@ -107,10 +127,14 @@ fn Model.confirm(edit self, offer: Offer, now: Moment) -> Bool {
     from = now + next.delay
     until = next.patience.map(patience => from + patience)
     @waiting.retain(each => each.occasion != next.occasion)
-    @waiting.push(Waiting { serial: @log.size, occasion: next.occasion, from, until })
+    @waiting.push(Waiting {
+      serial: @log.size,
+      queued_at: now,
+      occasion: next.occasion,
+      from,
+      until,
+    })
   }
-
-  true
 }
 
 fn Model.expect_ranking(self, proposed: Proposal?, occasion: Str, facts: Facts, now: Moment) {
@@ -122,7 +146,8 @@ fn Model.expect_ranking(self, proposed: Proposal?, occasion: Str, facts: Facts, 
   ranked.insert(0, proposal.best)
   expect Map.of(ranked, each => (each.rule.name, each.fit)) == fits
   expect ranked.map(each => each.fit) == fits.values().sorted().reversed()
-  expect ranked.all(each => @allows(each.rule.value, each.response, now))
+  expect ranked.all(each => @rules.has(each.rule.value))
+  expect ranked.all(each => @choices(each.rule.value, now).has(each.response))
 }
 
 // There are few names and values, so that rules and facts often meet.
@@ -153,10 +178,10 @@ fn some_condition(edit rng: Rng, fact: Text) -> Condition {
   }
 }
 
-fn some_change(edit rng: Rng, fact: Text) -> Change {
+fn some_change(edit rng: Rng, fact: Text, is_counter: Bool) -> Change {
   match rng.below(3) {
     0 => :set(fact, :number(rng.below(3)))
-    1 => :add(fact, rng.below(3) - 1)
+    1 => if is_counter { :add(fact, rng.below(3) - 1) } else { :set(fact, some_value(edit rng)) }
     else => :forget(fact)
   }
 }
@@ -172,15 +197,19 @@ fn some_follow_up(edit rng: Rng) -> FollowUp? {
   follow_up
 }
 
-fn some_rules(edit rng: Rng) -> List<Rule> {
-  responses = List.filled_by(12, n => Response {
+fn some_response(edit rng: Rng, n: Int) -> Response {
+  Response {
     id: "response {n}",
     text: "Text {n}",
     once: rng.chance(0.2),
     cooldown: some_span(edit rng),
     follow_up: some_follow_up(edit rng),
-  })
+  }
+}
 
+fn some_rules(edit rng: Rng) -> List<Rule> {
+  responses = List.filled_by(12, n => some_response(edit rng, n))
+  is_counter = List.filled_by(3, _ => rng.chance(0.6))
   List.filled_by(3 + rng.below(8), n => Rule {
     name: "rule {n}",
     occasion: "occasion {n % 3}",
@@ -191,9 +220,35 @@ fn some_rules(edit rng: Rng) -> List<Rule> {
     pool: rng.sample(responses, 1 + n % 4),
     once: rng.chance(0.1),
     cooldown: some_span(edit rng),
-    remember: List.filled_by(rng.below(3), k => some_change(edit rng, "fact {k}")),
+    remember: List.filled_by(rng.below(3), k => some_change(edit rng, "fact {k}", is_counter[k])),
     follow_up: some_follow_up(edit rng),
   })
+}
+
+// A new book reuses the old one's names and ids, so even that meets what's in the memory.
+fn edit_rules(edit rules: List<Rule>, edit rng: Rng) {
+  at = rng.below(rules.size)
+  match rng.below(5) {
+    0 => rules = some_rules(edit rng)
+    1 => rules.truncate(max(3, rules.size - 1))  // The first three answer every follow-up.
+    2 => {
+      rules[at].once = rng.chance(0.3)
+      rules[at].cooldown = some_span(edit rng)
+    }
+    3 => {
+      borrowed = rules[rng.below(rules.size)].pool[0]
+      rules[at].pool.push_unique(borrowed)
+      if rules[at].pool.size > 1 and rng.chance(0.5) { _ = rules[at].pool.remove(0) }
+    }
+    else => {
+      newer = some_response(edit rng, rng.below(12))
+      for edit rule in rules {
+        for edit response in rule.pool {
+          if response.id == newer.id { response = newer }
+        }
+      }
+    }
+  }
 }
 
 // Makes a proposal for an occasion or a follow-up, and checks it against the model.
@@ -215,29 +270,60 @@ fn checked_offer(picker: Picker, model: Model, now: Moment, edit rng: Rng) -> Of
   Offer { proposal, log_size: model.log.size, answers: due[0] }
 }
 
+fn expect_same_memory(picker: Picker, model: Model) {
+  expect picker.memory.history.turn == model.log.size
+  expect picker.memory.facts == model.remembered
+  expect picker.memory.follow_ups.map(each => (each.follow_up.occasion, each.due_at()))
+    == model.waiting.map(each => (each.occasion, each.from))
+}
+
 test "a picker agrees with the model" (seed: Int) {
+  // Some sessions are left alone, so that their pools go through many rounds.
+  disruption = each(0.0, 0.06)
+
   var rng = random.new(seed), now = Moment.epoch(), offers = List<Offer>()
   var model = Model { rules: some_rules(edit rng) }
   var picker = Picker.new(Rulebook.new(model.rules))
+  var saved_model = copy model, saved = picker.memory.to_json()
   for _ in 0..120 {
     now += (rng.below(4) - 1) * 1s  // Sometimes the clock goes back.
     if rng.chance(0.05) {
-      picker = Picker.new(picker.book, Memory.from_json(picker.memory.to_json()))
+      saved_model = model
+      saved = picker.memory.to_json()
+      picker = Picker.new(picker.book, Memory.from_json(saved))
+    }
+
+    if rng.chance(disruption) {
+      edit_rules(edit model.rules, edit rng)
+      picker = Picker.new(Rulebook.new(model.rules), picker.memory)
+    }
+
+    if rng.chance(disruption / 3.0) {
+      model = Model { ..saved_model, rules: model.rules }
+      picker = Picker.new(picker.book, Memory.from_json(saved))
     }
 
     if checked_offer(picker, model, now, edit rng) is some(offer) { offers.push(offer) }
-    recent = offers.last_items(if rng.chance(0.7) { 1 } else { 4 })
-    offer = rng.choice(recent) else continue
-    if rng.chance(0.2) { continue }
-
-    if model.confirm(offer, now) {
-      picker.confirm(offer.proposal, now)
-    } else {
-      expect picker.confirm(offer.proposal, now) fails :stale
+    if rng.chance(disruption * 2.0) {
+      occasion = some_occasion(edit rng)
+      expect picker.cancel_follow_up(occasion)
+        == model.waiting.any(each => each.occasion == occasion)
+      model.waiting.retain(each => each.occasion != occasion)
     }
 
-    expect picker.memory.facts == model.remembered
-    expect picker.memory.follow_ups.map(each => (each.follow_up.occasion, each.due_at()))
-      == model.waiting.map(each => (each.occasion, each.from))
+    recent = offers.last_items(if rng.chance(0.7) { 1 } else { 4 })
+    if rng.choice(recent) is some(offer) and rng.chance(0.8) {
+      match model.refusal(offer, now) {
+        some(:cannot_add(fact)) =>
+          expect picker.confirm(offer.proposal, now) fails :cannot_add(fact)
+        some(_) => expect picker.confirm(offer.proposal, now) fails :stale
+        none => {
+          model.confirm(offer, now)
+          picker.confirm(offer.proposal, now)
+        }
+      }
+    }
+
+    expect_same_memory(picker, model)
   }
 }
