@@ -117,6 +117,11 @@ test "a memory that has lost a field is refused" {
   var tree = json.parse(greeted_json).tree()
   expect tree.remove_at(path.split('.').list()) is not none
   expect Memory.from_json(tree.json()) fails json.Error { .. }
+
+  // A Memory inside a user's own save is read like this. Only `from_json` looks for the delay.
+  if not path.ends_with("delay") {
+    expect json.decode<Memory>(tree.json()) fails json.Error { .. }
+  }
 }
 
 test "a memory with a turn that hasn't come yet is refused" {
