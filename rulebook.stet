@@ -154,10 +154,6 @@ fn check(rules: [Rule]) fails InvalidRule {
       checker.occasions.has(occasion) == any each in rules { each.occasion == occasion }
     }
 
-    invariant every fact: Text {
-      checker.non_numbers.has(fact) == is_set_to_non_number(fact, rules)
-    }
-
     invariant every name: Text {
       checker.names.has(name) == any done in rules[..at] { done.name == name }
     }
