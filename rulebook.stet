@@ -38,6 +38,8 @@ pub type Rulebook { by_occasion: Frozen<Map<Text, List<Frozen<Rule>>>> }
   claim every _, rules in @by_occasion.value {
     every rule in rules { is_well_formed(rule.value) }
   }
+
+  // Otherwise one rule could repeat a response that another lists as one-time.
   claim every _, ours in @by_occasion.value {
     every _, theirs in @by_occasion.value {
       every a in ours {
@@ -102,7 +104,7 @@ internal proof fn Rulebook.ids_agree(self, occasion: Str, other_occasion: Str) {
 }
 
 // What a list of rules has to be like, said without the checker's tables.
-internal spec fn is_valid(rules: [Rule]) -> Bool {
+spec fn is_valid(rules: [Rule]) -> Bool {
   rules.all_distinct(rule => rule.name) and every rule in rules {
     is_well_formed(rule)
       and (every other in rules { agree_on_responses(rule, other) })
@@ -167,7 +169,7 @@ fn check(rules: [Rule]) fails InvalidRule {
     }
 
     invariant rules[..at].all_distinct(each => each.name)
-    invariant every done in rules[..at] { is_well_formed(done) and checker.can_follow(done) }
+    invariant every done in rules[..at] { is_well_formed(done) and checker.suits_the_book(done) }
 
     if checker.find_mistake(rule) is some(mistake) { fail InvalidRule { rule: rule.name, mistake } }
   }
@@ -181,7 +183,8 @@ type Checker {
   responses: Map<Text, Response> = Map(),
 }
 
-spec fn Checker.can_follow(self, rule: Rule) -> Bool {
+// Its follow-ups are answered, and what it adds to is a counter.
+spec fn Checker.suits_the_book(self, rule: Rule) -> Bool {
   (if rule.follow_up is some(next) { @occasions.has(next.occasion) } else { true })
     and (every response in rule.pool {
       if response.follow_up is some(next) { @occasions.has(next.occasion) }
@@ -196,7 +199,7 @@ fn Checker.find_mistake(edit self, rule: Rule) -> Mistake? {
   claim (result is none)
     == (not (old @names).has(rule.name)
       and is_well_formed(rule)
-      and (old self).can_follow(rule)
+      and (old self).suits_the_book(rule)
       and every response in rule.pool {
         if (old @responses).get(response.id) is some(earlier) { earlier == response }
       })
