@@ -10,6 +10,9 @@
 - **May a proposal be confirmed after another one was?** Here it may, so that two speakers can
   overlap, unless its rule has spoken since or its response has become unavailable. Its conditions
   and its rank aren't judged again.
+- **May a proposal be confirmed after the rules were edited?** Here it may, and it's judged by its
+  rule as that was when it was proposed. So one that's in hand can still repeat a response that the
+  edit has just made one-time.
 - **What if a follow-up is queued while one for the same occasion waits?** Here the newer one
   replaces it, so that unanswered ones can't pile up and then all come at once.
 
@@ -22,9 +25,13 @@
 5. Nothing is said again while it's cooling down.
 6. A proposal that isn't confirmed changes nothing, and nor does a confirmation that's refused.
 7. A follow-up is never early, and is answered at most once.
+8. A proposal is confirmed at most once.
+9. A confirmation changes only the facts that its rule names, and drops no follow-up unless it
+   answers or replaces it, or it has lapsed.
 
 ## Other rules
 - A refilled pool doesn't begin with the response that was said last, unless no other is available.
+  That's judged when it's proposed, and not again when it's confirmed.
 - Each rule refills its own pool, so one rule may repeat a shared response before another's pool is
   used up.
 - If the clock goes back, cooldowns and follow-ups wait for it to catch up. What has no cooldown
@@ -32,11 +39,13 @@
 - A cooldown is over at the instant that it ends. Bounds include their ends, and so does a patience.
 - A response's own follow-up is queued in place of its rule's.
 - A follow-up that nothing can answer yet stays queued, and holds up no other. Raising its occasion
-  with `propose` doesn't answer it. One that has lapsed is dropped at the next confirmation.
+  with `propose` doesn't answer it. One that has lapsed is dropped at the next confirmation. Of two
+  that fall due together, the one that was queued first comes first.
 - `add` counts from the remembered value, or from 0, and ignores a current fact of the same name.
 - A rulebook refuses two rules with one name, an empty pool, a required condition or a response
   that a rule lists twice, different responses with one id, two changes to a fact in one rule,
   adding to a fact that a rule sets to a non-number, and a follow-up that no rule answers. In JSON it
   also refuses an unknown field. Weights and lengths of time can't be negative.
 - Memory keeps the uses of rules and responses that have left the book, in case they come back. An
-  edited `once` or `cooldown` applies to earlier uses too.
+  edited `once` or `cooldown` applies to earlier uses too, and a cooldown runs from the latest
+  confirmation, even if the clock had gone back by then.
