@@ -402,3 +402,43 @@ test "a follow-up waits while the book has no rule for it" {
   picker.switch_to([Rule { ..rule("back"), occasion: "reply" }])
   expect picker.follow(2s) == "back"
 }
+
+test "a proposal in hand doesn't repeat what an edit has made one-time, or given a cooldown" {
+  var picker = picker_of([rule("a")])
+  expect picker.say() == "a"
+  proposal = picker.offer()
+  picker.switch_to([
+    each(
+      pool_rule("a", [one_time("a")]),
+      pool_rule("a", [cooling("a", 10s)]),
+      Rule { ..rule("a"), once: true },
+      Rule { ..rule("a"), cooldown: 10s },
+    ),
+  ])
+
+  expect picker.confirm(proposal, at(0s)) fails :stale
+}
+
+test "a proposal in hand doesn't repeat a response before one that has joined its pool" {
+  var picker = picker_of([rule("a")])
+  expect picker.say() == "a"
+  proposal = picker.offer()
+  picker.switch_to([pool_rule("a", [line("a"), line("b")])])
+  expect picker.confirm(proposal, at(0s)) fails :stale
+}
+
+test "a proposal in hand can't spoil a counter of the book that replaced its own" {
+  var picker = picker_of([Rule { ..rule("a"), remember: [:set("x", :flag(true))] }])
+  proposal = picker.offer()
+  picker.switch_to([Rule { ..rule(each("a", "b")), remember: [:add("x", 1)] }])
+  expect picker.confirm(proposal, at(0s)) fails :stale
+  expect picker.say() != "-"
+}
+
+test "a proposal in hand outlasts an edit to other rules" {
+  var picker = picker_of([rule("a")])
+  proposal = picker.offer()
+  picker.switch_to([rule("b"), rule("a")])
+  picker.confirm(proposal, at(0s))
+  expect picker.memory.history.has_said("a")
+}
