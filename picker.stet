@@ -136,6 +136,17 @@ pub fn Picker.confirm(edit self, proposal: Proposal, now: Moment) fails Refusal 
     (old @memory.history).may_say(proposal.best.rule.value, proposal.best.response, now)
   }
 
+  // Wherever the proposal came from, a rule of this picker's own book may say the response, and
+  // it's that rule's changes that are made.
+  claim if succeeds {
+    any rule in @book.rules_for(proposal.best.rule.occasion) {
+      rule.name == proposal.best.rule.name
+        and rule.pool.has(proposal.best.response)
+        and (old @memory.history).may_say(rule.value, proposal.best.response, now)
+        and are_made(rule.remember, old @memory.facts, @memory.facts)
+    }
+  }
+
   claim if succeeds {
     @memory.history.adds_use(
       old @memory.history,

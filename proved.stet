@@ -59,7 +59,8 @@ fn run(edit picker: Picker, step: Step) -> Confirmation? {
   }
 }
 
-// A response is only said again if it isn't one-time, and its cooldown has passed.
+// A response is only said again if it isn't one-time, and its cooldown has passed. That goes for
+// the proposal's copy of it, and for every copy in the book that's in use by then.
 pub fn next_use_of_response(
   edit picker: Picker,
   first: Confirmation,
@@ -68,6 +69,18 @@ pub fn next_use_of_response(
   claim if result is some(next) {
     response = next.proposal.best.response
     not response.once and (response.cooldown == 0s or next.at - first.at >= response.cooldown)
+  }
+
+  claim if result is some(next) {
+    every occasion: Text {
+      every rule in picker.book.rules_for(occasion) {
+        every listed in rule.pool {
+          if listed.id == first.proposal.best.response.id {
+            not listed.once and (listed.cooldown == 0s or next.at - first.at >= listed.cooldown)
+          }
+        }
+      }
+    }
   }
 
   id = first.proposal.best.response.id
