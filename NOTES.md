@@ -10,9 +10,6 @@
 - **May a proposal be confirmed after another one was?** Here it may, so that two speakers can
   overlap, unless its rule has spoken since or its response has become unavailable. Its conditions
   and its rank aren't judged again.
-- **May a proposal be confirmed after the rules were edited?** Here it may, and it's judged by its
-  rule as that was when it was proposed. So one that's in hand can still repeat a response that the
-  edit has just made one-time.
 - **What if a follow-up is queued while one for the same occasion waits?** Here the newer one
   replaces it, so that unanswered ones can't pile up and then all come at once.
 
@@ -42,6 +39,7 @@
   with `propose` doesn't answer it. One that has lapsed is dropped at the next confirmation. Of two
   that fall due together, the one that was queued first comes first.
 - `add` counts from the remembered value, or from 0, and ignores a current fact of the same name.
+- Any edit to a rule, even to a text, makes its proposals stale. Edits to other rules don't.
 - A rulebook refuses two rules with one name, an empty pool, a required condition or a response
   that a rule lists twice, different responses with one id, two changes to a fact in one rule,
   adding to a fact that a rule sets to a non-number, and a follow-up that no rule answers. In JSON it

@@ -117,7 +117,7 @@ pub fn Picker.cancel_follow_up(edit self, occasion: Str) -> ignorable Bool {
 // A proposal is stale if its rule has spoken since it was made (so it can't be confirmed twice), if
 // its response may no longer be said, or if the follow-up that it answers is no longer due. It's
 // also stale if it was made at a later turn than this memory has reached, as when an earlier save
-// has been loaded since.
+// has been loaded since, or if its rule has been edited or has left the book.
 pub fn Picker.confirm(edit self, proposal: Proposal, now: Moment) fails Refusal {
   claim if fails { identical(self, old self) }
 
@@ -192,6 +192,7 @@ pub fn Picker.confirm(edit self, proposal: Proposal, now: Moment) fails Refusal 
 
   rule = proposal.best.rule.value
   response = proposal.best.response
+  if not @book.has(proposal.best.rule) { fail :stale }
   if proposal.made_after > @memory.history.turn { fail :stale }
   if @memory.history.has_spoken_since(rule, proposal.made_after) { fail :stale }
   if not @memory.history.sayable(rule, now).has(response) { fail :stale }
@@ -257,7 +258,8 @@ spec fn is_best_first(candidates: [Candidate]) -> Bool {
 
 spec fn Picker.is_stale(self, proposal: Proposal, now: Moment) -> Bool {
   best = proposal.best
-  proposal.made_after > @memory.history.turn
+  not @book.rules_for(best.rule.occasion).has(best.rule)
+    or proposal.made_after > @memory.history.turn
     or @is_overtaken(proposal)
     or not best.rule.pool.has(best.response)
     or not @memory.history.may_say(best.rule.value, best.response, now)

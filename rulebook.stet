@@ -35,8 +35,8 @@ InvalidRule is Shown {
 
 // A copy of a Rulebook shares its rules, so one book can serve many pickers.
 pub type Rulebook { by_occasion: Frozen<Map<Text, List<Frozen<Rule>>>> }
-  claim every _, rules in @by_occasion.value {
-    every rule in rules { is_well_formed(rule.value) }
+  claim every occasion, rules in @by_occasion.value {
+    every rule in rules { rule.occasion == occasion and is_well_formed(rule.value) }
   }
 
   // Otherwise one rule could repeat a response that another lists as one-time.
@@ -95,6 +95,8 @@ pub fn Rulebook.from_json(source: [u8]) -> Rulebook fails json.Error | InvalidRu
 pub fn Rulebook.rules_for(self, occasion: Str) -> [Frozen<Rule>] {
   @by_occasion.value.get(occasion) else []
 }
+
+internal fn Rulebook.has(self, rule: Frozen<Rule>) -> Bool { @rules_for(rule.occasion).has(rule) }
 
 // Within a book, an id stands for one response.
 internal proof fn Rulebook.ids_agree(self, occasion: Str, other_occasion: Str) {

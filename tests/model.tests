@@ -91,7 +91,7 @@ data Offer { proposal: Proposal, log_size: Int, answers: Waiting? }
 
 fn Model.refusal(self, offer: Offer, now: Moment) -> Refusal? {
   rule = offer.proposal.best.rule.value
-  if offer.log_size > @log.size { return :stale }
+  if not @rules.has(rule) or offer.log_size > @log.size { return :stale }
   if @log[offer.log_size..].any(said => said.rule == rule.name) { return :stale }
   if not @allows(rule, offer.proposal.best.response, now) { return :stale }
   if offer.answers is some(answered) and not @due(now).has(answered) { return :stale }
