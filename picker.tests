@@ -102,6 +102,25 @@ test "a shared response is used in every pool that has it" (roll: Int) {
   expect picker.say(roll: roll) == "b"
 }
 
+test "a shared response counts in later rounds too" (roll: Int) {
+  var picker = picker_of([
+    pool_rule("chat", [line("a"), line("b"), line("c")]),
+    Rule { ..rule("a"), occasion: "hurt" },
+  ])
+  for _ in 0..3 {
+    expect picker.say("hurt") == "a"
+    expect [picker.say(roll: roll), picker.say(roll: roll)].sorted() == ["b", "c"]
+  }
+}
+
+test "rules with the same pool use it up together" (turns: [(Bool, Int); 12]) {
+  chat = pool_rule("chat", [line("a"), line("b"), line("c")])
+  var picker = picker_of([chat, Rule { ..chat, name: "chat when hurt", occasion: "hurt" }])
+  said =
+    turns.map(((is_hurt, roll)) => picker.say(if is_hurt { "hurt" } else { "idle" }, roll: roll))
+  for round in said.chunks(3) { expect round.sorted() == ["a", "b", "c"] }
+}
+
 test "a proposal that isn't confirmed changes nothing" {
   picker = picker_of([pool_rule("chat", [line("a"), line("b")])])
   expect picker.offer() == picker.offer()
