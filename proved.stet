@@ -196,6 +196,40 @@ spec fn uses_this_round(picker: Picker, rule: Rule, response: Response) -> Int {
   if picker.memory.history.is_used(rule, response) { 1 } else { 0 }
 }
 
+// A listener ticks off each response of a rule's pool, whichever rule says it, and starts again
+// once all are ticked off or spent. The rule never gives one that's ticked off.
+pub fn repeats_too_soon(take book: Rulebook, rule: Frozen<Rule>, steps: [Step]) -> Bool {
+  // The book's edits leave this rule alone.
+  require book.has(rule)
+  require every step in steps {
+    if step is :switch_to(next) { next.has(rule) }
+  }
+
+  claim not result
+
+  var picker = Picker.new(book), ever_heard = Set<Text>(), ticked = Set<Text>()
+  for step in steps {
+    invariant picker.book.has(rule)
+    invariant every response in rule.pool {
+      ever_heard.has(response.id) == picker.memory.history.has_said(response.id)
+        and ticked.has(response.id) == picker.memory.history.is_used(rule.value, response)
+    }
+
+    next = run(edit picker, step) else continue
+    best = next.proposal.best
+    if not rule.pool.any(each => each.id == best.response.id) { continue }
+    if rule.pool.all(each => ticked.has(each.id) or (each.once and ever_heard.has(each.id))) {
+      ticked.clear()
+    }
+
+    if best.rule.name == rule.name and ticked.has(best.response.id) { return true }
+    ticked.add(best.response.id)
+    ever_heard.add(best.response.id)
+  }
+
+  false
+}
+
 // A proposal that has been confirmed can't be confirmed again.
 pub fn is_confirmed_twice(
   edit picker: Picker,
