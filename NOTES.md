@@ -7,6 +7,9 @@
   required ones.
 - **What if the rest of a pool is cooling down?** Here the rule is unavailable until one of those
   responses is ready, since saying any other would repeat it before the pool is used up.
+- **What if two pools only overlap?** Here each rule goes by its own pool, so one whose pool is
+  used up may repeat a shared response before the other's is. Making it wait would silence it until
+  the other rule's occasion came up.
 - **May a proposal be confirmed after another one was?** Here it may, so that two speakers can
   overlap, unless its rule has spoken since or its response has become unavailable. Its conditions
   and its rank aren't judged again.
@@ -29,8 +32,8 @@
 ## Other rules
 - A refilled pool doesn't begin with the response that was said last, unless no other is available.
   That's judged when it's proposed, and not again when it's confirmed.
-- Each rule refills its own pool, so one rule may repeat a shared response before another's pool is
-  used up.
+- A pool that's used up is refilled when any rule next says one of its responses, and that one
+  counts as dealt. So rules that have always had the same pool use it up together.
 - If the clock goes back, cooldowns and follow-ups wait for it to catch up. What has no cooldown
   stays available.
 - A cooldown is over at the instant that it ends. Bounds include their ends, and so does a patience.

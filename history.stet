@@ -16,9 +16,14 @@ pub type History {
   pub readonly turn: Turn,
   responses: Map<Text, ResponseUse>,
   rules: Map<Text, RuleUse>,
+
+  // By rule, the start of the latest round that another rule began, with a response that they
+  // share. Older saves don't have this.
+  shared_starts: Map<Text, Turn> = Map(),
 }
   claim every _, use in @responses { 1 <= use.turn <= @turn }
   claim every _, use in @rules { 1 <= use.round_start <= use.turn <= @turn }
+  claim every _, start in @shared_starts { 1 <= start <= @turn }
 
 pub History is Json
 
@@ -107,14 +112,36 @@ internal fn History.choices(self, rule: Rule, now: Moment) -> List<Response> {
   choices
 }
 
-internal fn History.record(edit self, rule: Rule, response: Response, now: Moment) {
+// `sharers` are the rules that list the response. It begins a new round for each of those whose
+// pool is used up, so that it counts there too.
+internal fn History.record(
+  edit self,
+  rule: Rule,
+  response: Response,
+  sharers: [Frozen<Rule>],
+  now: Moment,
+) {
   require @turn < Int.max_value()
 
   claim @adds_use(old self, rule, response, now)
+  claim @begins_shared_rounds(old self, rule, sharers)
 
   turn = @turn + 1
   round_start = if @is_used_up(rule) { turn } else { @round_start(rule) }
+  refilled = sharers.filter(other => other.name != rule.name and @is_used_up(other.value))
   @turn = turn
+  for at, other in refilled {
+    invariant every name: Text {
+      if any done in refilled[..at] { done.name == name } {
+        @shared_starts.get(name) == turn
+      } else {
+        @shared_starts.get(name) == (old @shared_starts).get(name)
+      }
+    }
+
+    @shared_starts[other.name] = turn
+  }
+
   @rules[rule.name] = RuleUse { turn, at: now, round_start }
   @responses[response.id] = ResponseUse { turn, at: now }
 }
@@ -139,9 +166,29 @@ internal spec fn History.adds_use(
     }
 }
 
+// A round begins with this turn for each of the other sharers whose pool was used up, and no
+// others.
+internal spec fn History.begins_shared_rounds(
+  self,
+  before: History,
+  rule: Rule,
+  sharers: [Frozen<Rule>],
+) -> Bool {
+  every name: Text {
+    if name != rule.name
+        and any other in sharers { other.name == name and before.is_used_up(other.value) } {
+      @shared_starts.get(name) == @turn
+    } else {
+      @shared_starts.get(name) == before.shared_starts.get(name)
+    }
+  }
+}
+
 fn History.last_turn(self, response: Response) -> Turn { @responses.get(response.id)?.turn else 0 }
 
-fn History.round_start(self, rule: Rule) -> Turn { @rules.get(rule.name)?.round_start else 1 }
+internal fn History.round_start(self, rule: Rule) -> Turn {
+  max(@rules.get(rule.name)?.round_start else 1, @shared_starts.get(rule.name) else 1)
+}
 
 internal fn History.is_used(self, rule: Rule, response: Response) -> Bool {
   @last_turn(response) >= @round_start(rule)
@@ -149,7 +196,7 @@ internal fn History.is_used(self, rule: Rule, response: Response) -> Bool {
 
 fn History.is_spent(self, response: Response) -> Bool { response.once and @has_said(response.id) }
 
-fn History.is_used_up(self, rule: Rule) -> Bool {
+internal fn History.is_used_up(self, rule: Rule) -> Bool {
   rule.pool.all(response => @is_used(rule, response) or @is_spent(response))
 }
 

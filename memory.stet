@@ -34,12 +34,19 @@ data SavedDelays is Json { follow_ups: List<SavedPending> }
 data SavedPending { follow_up: SavedFollowUp }
 data SavedFollowUp { delay: Span }
 
-internal fn Memory.record(edit self, rule: Rule, response: Response, now: Moment) {
+internal fn Memory.record(
+  edit self,
+  rule: Rule,
+  response: Response,
+  sharers: [Frozen<Rule>],
+  now: Moment,
+) {
   require @history.turn < Int.max_value()
   proved require rule.remember.all_distinct(change => change.target())
   proved require every change in rule.remember { change.is_possible(@facts) }
 
   claim @history.adds_use(old @history, rule, response, now)
+  claim @history.begins_shared_rounds(old @history, rule, sharers)
   claim are_made(rule.remember, old @facts, @facts)
 
   spec live = (old @follow_ups).filter(pending => not pending.has_lapsed(now))
@@ -51,7 +58,7 @@ internal fn Memory.record(edit self, rule: Rule, response: Response, now: Moment
     @follow_ups == live
   }
 
-  @history.record(rule, response, now)
+  @history.record(rule, response, sharers, now)
   for at, change in rule.remember {
     invariant are_made(rule.remember[..at], old @facts, @facts)
 

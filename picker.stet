@@ -157,6 +157,14 @@ pub fn Picker.confirm(edit self, proposal: Proposal, now: Moment) fails Refusal 
   }
 
   claim if succeeds {
+    @memory.history.begins_shared_rounds(
+      old @memory.history,
+      proposal.best.rule.value,
+      @book.rules_listing(proposal.best.response.id),
+    )
+  }
+
+  claim if succeeds {
     are_made(proposal.best.rule.remember, old @memory.facts, @memory.facts)
   }
 
@@ -206,7 +214,7 @@ pub fn Picker.confirm(edit self, proposal: Proposal, now: Moment) fails Refusal 
   }
 
   if proposal.answers is some(pending) { @cancel_follow_up(pending.follow_up.occasion) }
-  @memory.record(rule, response, now)
+  @memory.record(rule, response, @book.rules_listing(response.id), now)
 }
 
 fn Picker.known(self, facts: Facts) -> Known { Known { current: facts, remembered: @memory.facts } }

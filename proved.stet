@@ -25,7 +25,14 @@ fn run(edit picker: Picker, step: Step) -> Confirmation? {
     step is :confirm(asked)
       and asked == done
       and before.may_say(best.rule.value, best.response, done.at)
+      and picker.book.has(best.rule)
+      and best.rule.pool.has(best.response)
       and picker.memory.history.adds_use(before, best.rule.value, best.response, done.at)
+      and picker.memory.history.begins_shared_rounds(
+        before,
+        best.rule.value,
+        picker.book.rules_listing(best.response.id),
+      )
   } else {
     identical(picker.memory.history, before)
   }
@@ -37,6 +44,8 @@ fn run(edit picker: Picker, step: Step) -> Confirmation? {
   claim if result is some(done) and done.proposal.answers is some(pending) {
     (old picker.memory.follow_ups).has(pending) and not picker.memory.follow_ups.has(pending)
   }
+
+  claim identical(picker.book, if step is :switch_to(book) { book } else { old picker.book })
 
   // Whatever is newly queued has a turn that no earlier follow-up had.
   claim every pending in picker.memory.follow_ups {
@@ -88,7 +97,17 @@ pub fn next_use_of_response(
   for step in steps {
     invariant picker.memory.history.last_said(id) == first.at
 
-    if run(edit picker, step) is some(next) and next.proposal.best.response.id == id { return next }
+    if run(edit picker, step) is some(next) and next.proposal.best.response.id == id {
+      prove every occasion: Text {
+        every rule in picker.book.rules_for(occasion) {
+          every listed in rule.pool { listed.id != id or listed == next.proposal.best.response }
+        }
+      } by {
+        picker.book.ids_agree(occasion, next.proposal.best.rule.occasion)
+      }
+
+      return next
+    }
   }
 
   none
@@ -157,34 +176,39 @@ pub fn is_offered_too_soon(
 // rule gives `neglected`.
 pub fn count_uses(
   take book: Rulebook,
-  rule: Rule,
+  rule: Frozen<Rule>,
   favored: Response,
   neglected: Response,
   steps: [Step],
 ) -> (Int, Int) {
   require rule.pool.has(favored) and rule.pool.has(neglected)
 
-  // No other rule goes by this one's name, so the book's edits leave this one alone.
-  require every step in steps {
-    if step is :confirm(next) and next.proposal.best.rule.name == rule.name {
-      next.proposal.best.rule.value == rule
-    }
+  // This rule may leave the book and come back, but no other goes by its name.
+  proved require book.has_no_namesake(rule)
+  proved require every step in steps {
+    if step is :switch_to(next) { next.has_no_namesake(rule) }
   }
 
   claim result.0 <= result.1 + 1 or (neglected.once and result.1 > 0)
 
   var picker = Picker.new(book), favored_uses = 0, neglected_uses = 0
   for done, step in steps {
+    invariant picker.book.has_no_namesake(rule)
     invariant 0 <= favored_uses <= done and 0 <= neglected_uses <= done
     invariant picker.memory.history.has_said(neglected.id) == (neglected_uses > 0)
 
     // Leaving out the round that's under way, `favored` isn't ahead at all.
     invariant (neglected.once and neglected_uses > 0)
-      or favored_uses - uses_this_round(picker, rule, favored)
-        <= neglected_uses - uses_this_round(picker, rule, neglected)
+      or favored_uses - uses_this_round(picker, rule.value, favored)
+        <= neglected_uses - uses_this_round(picker, rule.value, neglected)
 
     next = run(edit picker, step) else continue
     best = next.proposal.best
+    prove best.rule.name != rule.name or best.rule == rule
+    prove every other in picker.book.rules_listing(best.response.id) {
+      other.name != rule.name or other == rule
+    }
+
     if best.rule.name == rule.name and best.response.id == favored.id { favored_uses += 1 }
     if best.response.id == neglected.id { neglected_uses += 1 }
   }
@@ -215,8 +239,19 @@ pub fn repeats_too_soon(take book: Rulebook, rule: Frozen<Rule>, steps: [Step]) 
         and ticked.has(response.id) == picker.memory.history.is_used(rule.value, response)
     }
 
+    spec before = picker.memory.history
     next = run(edit picker, step) else continue
     best = next.proposal.best
+    proof picker.book.listing_is_exact(rule, best.response.id)
+    prove best.rule.name != rule.name or best.rule == rule
+    prove picker.memory.history.round_start(rule.value)
+      == if before.is_used_up(rule.value)
+          and any each in rule.pool { each.id == best.response.id } {
+            picker.memory.history.turn
+          } else {
+            before.round_start(rule.value)
+          }
+
     if not rule.pool.any(each => each.id == best.response.id) { continue }
     if rule.pool.all(each => ticked.has(each.id) or (each.once and ever_heard.has(each.id))) {
       ticked.clear()

@@ -1,4 +1,4 @@
-// A set of rules that has been checked for mistakes, and indexed by occasion.
+// A set of rules that has been checked for mistakes, and indexed by occasion and by response.
 
 import json
 import ./rules { FollowUp, Response, Rule }
@@ -33,18 +33,36 @@ InvalidRule is Shown {
   }
 }
 
+type Index = Map<Text, List<Frozen<Rule>>>
+
 // A copy of a Rulebook shares its rules, so one book can serve many pickers.
-pub type Rulebook { by_occasion: Frozen<Map<Text, List<Frozen<Rule>>>> }
+pub type Rulebook { by_occasion: Frozen<Index>, by_response: Frozen<Index> }
   claim every occasion, rules in @by_occasion.value {
     every rule in rules { rule.occasion == occasion and is_well_formed(rule.value) }
   }
 
-  // Otherwise one rule could repeat a response that another lists as one-time.
+  // Otherwise one rule could repeat a response that another lists as one-time, or refill the pool
+  // of another that has its name.
   claim every _, ours in @by_occasion.value {
     every _, theirs in @by_occasion.value {
       every a in ours {
-        every b in theirs { agree_on_responses(a.value, b.value) }
+        every b in theirs {
+          agree_on_responses(a.value, b.value) and (a.name != b.name or a == b)
+        }
       }
+    }
+  }
+
+  // Each rule is filed under each response of its pool, and nothing else is.
+  claim every _, rules in @by_occasion.value {
+    every rule in rules { is_filed(rule, rule.pool, @by_response.value) }
+  }
+
+  claim every id, rules in @by_response.value {
+    every rule in rules {
+      @by_occasion.value.get(rule.occasion) is some(group)
+        and group.has(rule)
+        and any response in rule.pool { response.id == id }
     }
   }
 
@@ -68,21 +86,46 @@ pub fn Rulebook.new(rules: [Rule]) -> Rulebook fails InvalidRule {
   }
 
   check(rules)
-  Rulebook { by_occasion: Frozen.of(group_by_occasion(rules)) }
+  frozen = rules.map(rule => Frozen.of(rule))
+  Rulebook {
+    by_occasion: Frozen.of(group_by_occasion(frozen)),
+    by_response: Frozen.of(group_by_response(frozen)),
+  }
 }
 
-fn group_by_occasion(rules: [Rule]) -> Map<Text, List<Frozen<Rule>>> {
-  claim every rule in rules {
-    result.get(rule.occasion) is some(group) and any filed in group { filed.value == rule }
-  }
+fn group_by_occasion(rules: [Frozen<Rule>]) -> Index {
+  claim every rule in rules { result.get(rule.occasion) is some(group) and group.has(rule) }
 
   claim every occasion, group in result {
     every filed in group {
-      filed.occasion == occasion and any rule in rules { identical(rule, filed.value) }
+      filed.occasion == occasion and any rule in rules { identical(rule, filed) }
     }
   }
 
-  rules.map(rule => Frozen.of(rule)).group_by(rule => rule.occasion)
+  rules.group_by(rule => rule.occasion)
+}
+
+fn group_by_response(rules: [Frozen<Rule>]) -> Index {
+  claim every rule in rules { is_filed(rule, rule.pool, result) }
+  claim every id, group in result {
+    every rule in group {
+      rules.has(rule) and any response in rule.pool { response.id == id }
+    }
+  }
+
+  var index = Index()
+  for done, rule in rules {
+    invariant every each in rules[..done] { is_filed(each, each.pool, index) }
+
+    for at, response in rule.pool {
+      invariant every each in rules[..done] { is_filed(each, each.pool, index) }
+      invariant is_filed(rule, rule.pool[..at], index)
+
+      index.get_or_insert(response.id, []).push(rule)
+    }
+  }
+
+  index
 }
 
 // Reads a JSON list of rules. An unknown field is an error, since skipping a misspelled "once" or
@@ -96,12 +139,38 @@ pub fn Rulebook.rules_for(self, occasion: Str) -> [Frozen<Rule>] {
   @by_occasion.value.get(occasion) else []
 }
 
+// Returns the rules whose pools have this response.
+internal fn Rulebook.rules_listing(self, response_id: Str) -> [Frozen<Rule>] {
+  @by_response.value.get(response_id) else []
+}
+
 internal fn Rulebook.has(self, rule: Frozen<Rule>) -> Bool { @rules_for(rule.occasion).has(rule) }
+
+internal spec fn Rulebook.has_no_namesake(self, rule: Frozen<Rule>) -> Bool {
+  every _, rules in @by_occasion.value {
+    every other in rules { other.name != rule.name or other == rule }
+  }
+}
+
+// A rule is among those that list a response exactly when its pool has it, and no other there has
+// its name.
+internal proof fn Rulebook.listing_is_exact(self, rule: Frozen<Rule>, response_id: Str) {
+  require @has(rule)
+
+  claim @rules_listing(response_id).has(rule) == any each in rule.pool { each.id == response_id }
+  claim every other in @rules_listing(response_id) { other.name != rule.name or other == rule }
+}
 
 // Within a book, an id stands for one response.
 internal proof fn Rulebook.ids_agree(self, occasion: Str, other_occasion: Str) {
   claim every a in @rules_for(occasion) {
     every b in @rules_for(other_occasion) { agree_on_responses(a.value, b.value) }
+  }
+}
+
+spec fn is_filed(rule: Frozen<Rule>, responses: [Response], by_response: Index) -> Bool {
+  every response in responses {
+    by_response.get(response.id) is some(group) and group.has(rule)
   }
 }
 

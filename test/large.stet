@@ -37,4 +37,8 @@ fn main() {
   crowded = List.filled_by(100_000, n => Rule { ..numbered_rule(n, 1, 4), once: true })
   run("100,000 rules for one occasion", crowded, occasions: 1, turns: 5)
   run("A pool of 2,000", [numbered_rule(0, 1, 2000)], occasions: 1, turns: 2000)
+
+  pool = numbered_rule(0, 1, 100).pool
+  sharing = List.filled_by(2000, n => Rule { ..numbered_rule(n, 100, 0), pool })
+  run("2,000 rules that share a pool of 100", sharing, occasions: 100, turns: 100)
 }

@@ -107,7 +107,10 @@ fn Model.refusal(self, offer: Offer, now: Moment) -> Refusal? {
 fn Model.confirm(edit self, offer: Offer, now: Moment) {
   rule = offer.proposal.best.rule.value
   response = offer.proposal.best.response
-  if @undealt(rule).is_empty() { @dealt[rule.name] = [] }
+  for each in @rules.filter(each => each.pool.has(response) and @undealt(each).is_empty()) {
+    @dealt[each.name] = []
+  }
+
   for name in @dealt.keys() { @dealt[name].push(response.id) }
   @log.push(Said { rule: rule.name, response: response.id, at: now })
 

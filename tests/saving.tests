@@ -132,6 +132,20 @@ test "a memory with a turn that hasn't come yet is refused" {
   expect Memory.from_json(tree.json()) fails json.Error { .. }
 }
 
+test "a round that another rule began is saved, and can't begin at an impossible turn" {
+  pool: List<Response> = [Response { id: "a", text: "" }]
+  rule = Rule { name: "loud", occasion: "idle", pool }
+  var picker = Picker.new(Rulebook.new([rule, Rule { ..rule, name: "quiet", occasion: "hurt" }]))
+  for _ in 0..2 {
+    proposal = picker.propose("idle", Facts(), Moment.epoch(), 0) else panic("it always applies")
+    picker.confirm(proposal, Moment.epoch())
+  }
+
+  expect restarted(picker).memory == picker.memory
+  damaged = picker.memory.to_json().replace(`"quiet":2`, each(`"quiet":0`, `"quiet":3`))
+  expect Memory.from_json(damaged) fails json.Error { .. }
+}
+
 test "any name and any fact read back as they were" (name: Text, any_value: Value) {
   value =
     each(any_value, :number(Int.max_value()), :number(Int.min_value()), :text("1"), :text("true"))
