@@ -1,4 +1,4 @@
-import json
+import json { Json }
 import remarks {
   Facts, FollowUp, InvalidRule, Memory, Picker, Response, Rule, Rulebook, Span, Value,
 }
@@ -122,6 +122,64 @@ test "a memory that has lost a field is refused" {
   if not path.ends_with("delay") {
     expect json.decode<Memory>(tree.json()) fails json.Error { .. }
   }
+}
+
+// A user's own save.
+data Game is Json { memory: Memory }
+
+fn read_in_game(memory_json: Str) -> Memory {
+  json.decode<Game>("\{\"memory\": {memory_json}}").memory
+}
+
+// The path of every object's member in this value, however deep.
+fn member_paths(node: json.Node, prefix: Str = "") -> List<Text> {
+  var paths = List<Text>()
+  if node.as_object() is some(members) {
+    for member in members {
+      paths.push("{prefix}{member.name}")
+      paths.append(member_paths(member.value, "{prefix}{member.name}."))
+    }
+  }
+
+  if node.as_list() is some(items) {
+    for at, item in items.list() { paths.append(member_paths(item, "{prefix}{at}.")) }
+  }
+
+  paths
+}
+
+// This takes its fields from a new save, so it also covers one that's added later with a default.
+test "only the losses that README.md lists go unnoticed" {
+  book = Rulebook.from_json(rules_json.replace(`"delay": 1.5`, `"delay": 1.5, "patience": 9`))
+  var picker = Picker.new(book)
+  proposal =
+    picker.propose("enter", morning(), Moment.epoch(), 0) else panic("the greeting applies")
+  picker.confirm(proposal, Moment.epoch())
+  saved = json.parse(picker.memory.to_json())
+
+  is_in_game = each(false, true)
+  unnoticed = member_paths(saved.root()).filter(path => {
+    var tree = saved.tree()
+    expect tree.remove_at(path.split('.').list()) is not none
+    damaged = tree.json()
+    _ = (if is_in_game { read_in_game(damaged) } else { Memory.from_json(damaged) }) catch _ {
+      return false
+    }
+
+    true
+  })
+
+  var expected: List<Text> = [
+    "facts.visits",
+    "facts.met",
+    "history.responses.welcome",
+    "history.rules.greet",
+    "history.shared_starts",
+    "follow_ups.0.follow_up.patience",
+  ]
+
+  if is_in_game { expected.push("follow_ups.0.follow_up.delay") }
+  expect unnoticed.sorted() == expected.sorted()
 }
 
 test "a memory with a turn that hasn't come yet is refused" {
