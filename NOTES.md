@@ -12,7 +12,13 @@
   the other rule's occasion came up.
 - **May a proposal be confirmed after another one was?** Here it may, so that two speakers can
   overlap, unless its rule has spoken since or its response has become unavailable. Its conditions
-  and its rank aren't judged again.
+  and its rank aren't judged again, so two greetings that each need "met" to be absent can both be
+  confirmed. One from before an earlier save was loaded, or from another picker with the same rule,
+  is taken as this picker's own once this memory has as many confirmations.
+- **Is a rule available if its `add` can't be made?** That happens if a counter would overflow, or an
+  earlier book left a text or a flag there. Here it's still proposed, and `confirm` names the fact.
+  So its occasion gets no other answer, and as a follow-up it holds up later ones, until a rule
+  forgets or sets the fact. Skipping it would let a general rule speak, but would hide the mistake.
 - **What if a follow-up is queued while one for the same occasion waits?** Here the newer one
   replaces it, so that unanswered ones can't pile up and then all come at once.
 - **Should a save that has lost a part always be refused?** Here it isn't if it has lost a whole

@@ -113,6 +113,12 @@ test "a shared response counts in later rounds too" (roll: Int) {
   }
 }
 
+test "a rule whose pool is used up doesn't wait for a larger one that overlaps it" {
+  var picker =
+    picker_of([pool_rule("chat", [line("a"), line("b")]), Rule { ..rule("a"), occasion: "hurt" }])
+  expect [picker.say("hurt"), picker.say("hurt"), picker.say()] == ["a", "a", "b"]
+}
+
 test "rules with the same pool use it up together" (turns: [(Bool, Int); 12]) {
   chat = pool_rule("chat", [line("a"), line("b"), line("c")])
   var picker = picker_of([chat, Rule { ..chat, name: "chat when hurt", occasion: "hurt" }])
@@ -145,6 +151,30 @@ test "a proposal is stale once an earlier save has been loaded" {
   var loaded = Picker.new(picker.book, saved)
   expect loaded.confirm(proposal, at(0s)) fails :stale
   expect loaded.memory == saved
+}
+
+test "a proposal from before a load can be confirmed once, when the memory has caught up" {
+  var picker = picker_of([rule("a")])
+  saved = picker.memory
+  expect picker.say() == "a"
+  proposal = picker.offer()
+
+  var loaded = Picker.new(picker.book, saved)
+  expect loaded.say() == "a"
+  loaded.confirm(proposal, at(0s))
+  expect loaded.confirm(proposal, at(0s)) fails :stale
+}
+
+test "a late confirmation doesn't judge the conditions again" {
+  hello = Rule { ..rule("hello"), required: [:absent("met")], remember: [:set("met", :flag(true))] }
+  var picker = picker_of([
+    hello,
+    Rule { ..hello, name: "hello when hurt", occasion: "hurt", pool: [line("hi")] },
+  ])
+  proposal = picker.offer()
+  expect [picker.say("hurt"), picker.say()] == ["hi", "-"]
+  picker.confirm(proposal, at(0s))
+  expect picker.memory.history.has_said("hello")
 }
 
 test "unrelated proposals can be confirmed in any order" {
@@ -275,6 +305,19 @@ test "adding to what an earlier rulebook left as a text or a flag is refused" {
   var picker = Picker.new(book, earlier.memory)
   expect picker.say() fails :cannot_add("x")
   expect picker.memory == earlier.memory
+}
+
+test "a rule that can't add keeps winning, until another forgets the fact" {
+  var picker = picker_of([Rule { ..rule("a"), remember: [:set("x", :flag(true))] }])
+  expect picker.say() == "a"
+  picker.switch_to([
+    rule("general"),
+    Rule { ..rule("count"), required: [:absent("y")], remember: [:add("x", 1)] },
+    Rule { ..rule("reset"), occasion: "reset", remember: [:forget("x")] },
+  ])
+
+  for roll in 0..3 { expect picker.say(roll: roll) fails :cannot_add("x") }
+  expect [picker.say("reset"), picker.say()] == ["reset", "count"]
 }
 
 // "idle" asks a question, which has this follow-up. "reply" and "shrug" each have one answer.
