@@ -23,8 +23,8 @@
   replaces it, so that unanswered ones can't pile up and then all come at once.
 - **Should a save that has lost a part always be refused?** Here it isn't if it has lost a whole
   entry or a `patience`, or a `delay` inside a user's own JSON type, so a one-time response could
-  return, or a follow-up come early or late. Noticing those takes a new version of the format, with a
-  checksum. Earlier releases couldn't read that, and nobody could edit a save by hand.
+  return, or a follow-up come early or late. Noticing them all takes a new version of the format,
+  with a checksum. Earlier releases couldn't read that, and nobody could edit a save by hand.
 
 ## What must always hold
 1. I'm only offered a response whose rule is for this occasion and has all its required facts.
