@@ -504,3 +504,71 @@ test "a proposal in hand outlasts an edit to other rules" {
   picker.confirm(proposal, at(0s))
   expect picker.memory.history.has_said("a")
 }
+
+// Loads a save in which an earlier rulebook left this fact.
+fn picker_remembering(fact: Str, value: Value, rules: [Rule]) -> Picker {
+  var earlier = picker_of([Rule { ..rule("earlier"), remember: [:set(fact, value)] }])
+  expect earlier.say() == "earlier"
+  Picker.new(Rulebook.new(rules), Memory.from_json(earlier.memory.to_json()))
+}
+
+fn adding(name: Str, fact: Str, amount: Int) -> Rule {
+  Rule { ..rule(name), remember: [:add(fact, amount)] }
+}
+
+fn counts_meetings() -> Rule {
+  Rule { ..adding("count", "met", 1), required: [:present("met")] }
+}
+
+test "a rule that can't add is passed over, and the fact is left as it is" {
+  met: Value = each(:flag(true), :text("1"), :number(Int.max_value()))
+  expect picker_remembering("met", met, [counts_meetings()]).ranking([]).is_empty()
+
+  var picker = picker_remembering("met", met, [counts_meetings(), rule("plain")])
+  expect picker.ranking([]) == ["plain"]
+  expect picker.say() == "plain"
+  expect picker.memory.facts["met"] == met
+}
+
+test "a rule that couldn't add comes back once another sets the fact to a number" {
+  reset = Rule { ..rule("reset"), occasion: "reset", remember: [:set("met", :number(0))] }
+  var picker = picker_remembering("met", :flag(true), [counts_meetings(), rule("plain"), reset])
+  expect [picker.say(), picker.say("reset")] == ["plain", "reset"]
+  expect picker.ranking([]) == ["count", "plain"]
+  expect picker.say() == "count"
+  expect picker.memory.facts["met"] == :number(1)
+}
+
+test "a full counter can only go down, whatever current fact hides it" (roll: Int) {
+  rules = [adding("up", "n", 1), adding("down", "n", -1)]
+  var picker = picker_remembering("n", :number(Int.max_value()), rules)
+  facts: Facts = each(Facts(), Map.of_pairs([("n", :number(0))]))
+  proposal = picker.propose("idle", facts, at(0s), roll) else panic("it can go down")
+  expect proposal.best.rule.name == "down" and proposal.runners_up.is_empty()
+
+  picker.confirm(proposal, at(0s))
+  expect picker.ranking([]).sorted() == ["down", "up"]
+}
+
+test "a follow-up whose rule can't add waits aside" {
+  var picker = picker_remembering("met", :flag(true), [
+    Rule { ..rule("ask"), follow_up: FollowUp { occasion: "x" } },
+    Rule { ..rule("ouch"), occasion: "hurt", follow_up: FollowUp { occasion: "y", delay: 1s } },
+    Rule { ..adding("x", "met", 1), occasion: "x" },
+    Rule { ..rule("y"), occasion: "y" },
+  ])
+
+  expect [picker.say(), picker.say("hurt")] == ["ask", "ouch"]
+  expect [picker.follow(5s), picker.follow(5s)] == ["y", "-"]
+  expect picker.memory.follow_ups.map(pending => pending.follow_up.occasion) == ["x"]
+}
+
+test "an addition that has become impossible since it was proposed is refused by name" {
+  rules = [adding("first", "n", 1), Rule { ..adding("second", "n", 1), occasion: "hurt" }]
+  var picker = picker_remembering("n", :number(Int.max_value() - 1), rules)
+  (first, second) = (picker.offer(), picker.offer("hurt"))
+  picker.confirm(first, at(0s))
+  before = picker.memory
+  expect picker.confirm(second, at(0s)) fails :cannot_add("n")
+  expect picker.memory == before
+}
