@@ -7,7 +7,7 @@
 import ./facts { Facts, Known }
 import ./follow_ups { Pending }
 import ./memory { Memory }
-import ./picker { Picker, Proposal }
+import ./picker { Picker, Proposal, Refusal }
 import ./rulebook { Rulebook }
 import ./rules { Response, Rule }
 
@@ -300,33 +300,38 @@ pub fn is_answered_twice(edit picker: Picker, first: Confirmation, steps: [Step]
   false
 }
 
-// The laws above would also hold of a picker that called every proposal stale.
-pub fn is_stale_at_once(
+// Whatever is offered can be confirmed at once, unless the memory has run out of turns. The laws
+// above would also hold of a picker that refused everything.
+pub fn refusal_at_once(
   edit picker: Picker,
   occasion: Str,
   facts: Facts,
   now: Moment,
   roll: Int,
-) -> Bool {
-  claim not result
+) -> Refusal? {
+  claim if result is some(refusal) {
+    refusal is :out_of_turns and old picker.memory.history.turn == Int.max_value()
+  }
 
-  proposal = picker.propose(occasion, facts, now, roll) else return false
-  picker.confirm(proposal, now) catch refusal { return refusal is :stale }
-  false
+  proposal = picker.propose(occasion, facts, now, roll) else return none
+  picker.confirm(proposal, now) catch refusal { return refusal }
+  none
 }
 
 // The same goes for a proposal that answers a follow-up.
-pub fn is_follow_up_stale_at_once(
+pub fn follow_up_refusal_at_once(
   edit picker: Picker,
   facts: Facts,
   now: Moment,
   roll: Int,
-) -> Bool {
-  claim not result
+) -> Refusal? {
+  claim if result is some(refusal) {
+    refusal is :out_of_turns and old picker.memory.history.turn == Int.max_value()
+  }
 
-  proposal = picker.propose_follow_up(facts, now, roll) else return false
-  picker.confirm(proposal, now) catch refusal { return refusal is :stale }
-  false
+  proposal = picker.propose_follow_up(facts, now, roll) else return none
+  picker.confirm(proposal, now) catch refusal { return refusal }
+  none
 }
 
 // Other things being equal, the rule that requires more fits better.
