@@ -15,10 +15,6 @@
   and its rank aren't judged again, so two greetings that each need "met" to be absent can both be
   confirmed. One from before an earlier save was loaded, or from another picker with the same rule,
   is taken as this picker's own once this memory has as many confirmations.
-- **Is a rule available if its `add` can't be made?** That happens if a counter would overflow, or an
-  earlier book left a text or a flag there. Here it's still proposed, and `confirm` names the fact.
-  So its occasion gets no other answer, and as a follow-up it holds up later ones, until a rule
-  forgets or sets the fact. Skipping it would let a general rule speak, but would hide the mistake.
 - **What if a follow-up is queued while one for the same occasion waits?** Here the newer one
   replaces it, so that unanswered ones can't pile up and then all come at once.
 - **Should a save that has lost a part always be refused?** Here it isn't if it has lost a whole
@@ -38,6 +34,7 @@
 8. A proposal is confirmed at most once.
 9. A confirmation changes only the facts that its rule names, and drops no follow-up unless it
    answers or replaces it, or it has lapsed.
+10. Whatever I'm offered, I can confirm at once, unless the memory has run out of turns.
 
 ## Other rules
 - A refilled pool doesn't begin with the response that was said last, unless no other is available.

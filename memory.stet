@@ -43,7 +43,7 @@ internal fn Memory.record(
 ) {
   require @history.turn < Int.max_value()
   proved require rule.remember.all_distinct(change => change.target())
-  proved require every change in rule.remember { change.is_possible(@facts) }
+  proved require rule.can_remember(@facts)
 
   claim @history.adds_use(old @history, rule, response, now)
   claim @history.begins_shared_rounds(old @history, rule, sharers)

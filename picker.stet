@@ -126,7 +126,7 @@ pub fn Picker.confirm(edit self, proposal: Proposal, now: Moment) fails Refusal 
     fails Refusal.stale
   } else if old @memory.history.turn == Int.max_value() {
     fails Refusal.out_of_turns
-  } else if every change in proposal.best.rule.remember { change.is_possible(old @memory.facts) } {
+  } else if proposal.best.rule.can_remember(old @memory.facts) {
     succeeds
   } else {
     fails Refusal.cannot_add(_)
@@ -209,9 +209,7 @@ pub fn Picker.confirm(edit self, proposal: Proposal, now: Moment) fails Refusal 
   }
 
   if @memory.history.turn == Int.max_value() { fail :out_of_turns }
-  if rule.remember.first_where(change => not change.can_apply(@memory.facts)) is some(change) {
-    fail :cannot_add(change.target())
-  }
+  if rule.impossible_change(@memory.facts) is some(change) { fail :cannot_add(change.target()) }
 
   if proposal.answers is some(pending) { @cancel_follow_up(pending.follow_up.occasion) }
   @memory.record(rule, response, @book.rules_listing(response.id), now)
@@ -242,6 +240,7 @@ fn Picker.candidates(
   var found = List<Candidate>()
   for rule in rules {
     if not rule.applies(@known(facts)) { continue }
+    if rule.impossible_change(@memory.facts) is not none { continue }
     response = rng.choice(@memory.history.choices(rule, now)) else continue
     found.push(Candidate { rule, fit: rule.fit(@known(facts)), response })
   }
@@ -281,14 +280,17 @@ internal spec fn Picker.is_overtaken(self, proposal: Proposal) -> Bool {
 }
 
 internal spec fn Picker.can_answer(self, rule: Frozen<Rule>, facts: Facts, now: Moment) -> Bool {
-  rule.applies(@known(facts)) and @memory.history.is_available(rule.value, now)
+  rule.applies(@known(facts))
+    and rule.can_remember(@memory.facts)
+    and @memory.history.is_available(rule.value, now)
 }
 
-// The candidate's rule applies, has the fit that's shown, and may give this response. That isn't
-// the one that was said last, unless no other is available.
+// The candidate's rule applies, can make its changes, has the fit that's shown, and may give this
+// response. That isn't the one that was said last, unless no other is available.
 internal spec fn Picker.is_sound(self, candidate: Candidate, facts: Facts, now: Moment) -> Bool {
   rule = candidate.rule.value
   rule.applies(@known(facts))
+    and rule.can_remember(@memory.facts)
     and candidate.fit == rule.fit(@known(facts))
     and rule.pool.has(candidate.response)
     and @memory.history.may_say(rule, candidate.response, now)

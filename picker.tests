@@ -282,18 +282,18 @@ test "a current fact hides a remembered one" {
 }
 
 test "a counter that would overflow refuses the whole confirmation" {
-  var picker =
-    picker_of([Rule { ..rule("a"), remember: [:add("small", 1), :add("large", Int.max_value())] }])
-  expect picker.say() == "a"
-  before = picker.memory
-  expect picker.say() fails :cannot_add("large")
-  expect picker.memory == before
-}
+  amount = each(Int.max_value(), Int.min_value())
+  var picker = picker_of([
+    Rule { ..rule("a"), remember: [:add("small", 1), :add("large", amount)] },
+    Rule { ..adding("b", "large", amount), occasion: "hurt" },
+  ])
 
-test "a counter refuses to go below the least number" {
-  var picker = picker_of([Rule { ..rule("a"), remember: [:add("debt", Int.min_value())] }])
-  expect picker.say() == "a"
-  expect picker.say() fails :cannot_add("debt")
+  proposal = picker.offer()
+  expect picker.say("hurt") == "b"
+  before = picker.memory
+  expect picker.confirm(proposal, at(0s)) fails :cannot_add("large")
+  expect picker.say() == "-"
+  expect picker.memory == before
 }
 
 test "adding to what an earlier rulebook left as a text or a flag is refused" {
@@ -303,20 +303,19 @@ test "adding to what an earlier rulebook left as a text or a flag is refused" {
 
   book = Rulebook.new([Rule { ..rule("b"), remember: [:set("y", value), :add("x", 1)] }])
   var picker = Picker.new(book, earlier.memory)
-  expect picker.say() fails :cannot_add("x")
+  expect picker.confirm(Picker.new(book).offer(), at(0s)) fails :cannot_add("x")
+  expect picker.say() == "-"
   expect picker.memory == earlier.memory
 }
 
-test "a rule that can't add keeps winning, until another forgets the fact" {
-  var picker = picker_of([Rule { ..rule("a"), remember: [:set("x", :flag(true))] }])
-  expect picker.say() == "a"
-  picker.switch_to([
+test "a rule that couldn't add comes back once another forgets the fact" {
+  var picker = picker_remembering("x", :flag(true), [
     rule("general"),
-    Rule { ..rule("count"), required: [:absent("y")], remember: [:add("x", 1)] },
+    Rule { ..adding("count", "x", 1), required: [:absent("y")] },
     Rule { ..rule("reset"), occasion: "reset", remember: [:forget("x")] },
   ])
 
-  for roll in 0..3 { expect picker.say(roll: roll) fails :cannot_add("x") }
+  for roll in 0..3 { expect picker.say(roll: roll) == "general" }
   expect [picker.say("reset"), picker.say()] == ["reset", "count"]
 }
 

@@ -2,7 +2,7 @@
 
 import json { Json }
 import time
-import ./facts { Change, Condition, Known }
+import ./facts { Change, Condition, Facts, Known }
 
 pub type Weight = Int where it >= 0
 pub type Span = time.Seconds where it >= 0s
@@ -39,6 +39,17 @@ internal fn Rule.applies(self, facts: Known) -> Bool {
   claim result == every condition in @required { condition.holds(facts) }
 
   @required.all(condition => condition.holds(facts))
+}
+
+// The first of the rule's changes that can't be made to these remembered facts, if there is one.
+internal fn Rule.impossible_change(self, remembered: Facts) -> read Change? {
+  claim (result is none) == @can_remember(remembered)
+
+  @remember.first_where(change => not change.can_apply(remembered))
+}
+
+internal spec fn Rule.can_remember(self, remembered: Facts) -> Bool {
+  every change in @remember { change.is_possible(remembered) }
 }
 
 // How particular the rule is, if it applies. No sum of weights can overflow an i128.

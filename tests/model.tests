@@ -69,12 +69,25 @@ fn Model.choices(self, rule: Rule, now: Moment) -> List<Response> {
   if others.is_empty() { allowed } else { others }
 }
 
+// The first fact that the rule can't add to.
+fn Model.stuck_counter(self, rule: Rule) -> Text? {
+  for change in rule.remember {
+    :add(name, amount) = change else continue
+    value = @remembered.get(name) else continue
+    :number(n) = value else return name
+    if not (Int.min_value() <= i128(n) + i128(amount) <= Int.max_value()) { return name }
+  }
+
+  none
+}
+
 // The fit of each rule that could answer, by name.
 fn Model.fits(self, occasion: Str, facts: Facts, now: Moment) -> Map<Text, i128> {
   var fits = Map<Text, i128>()
   for rule in @rules {
     if rule.occasion != occasion or rule.required.any(each => not @holds(each, facts)) { continue }
     if not rule.pool.any(response => @allows(rule, response, now)) { continue }
+    if @stuck_counter(rule) is not none { continue }
     met = rule.optional.filter(each => @holds(each.when, facts))
     fits[rule.name] = rule.required.size + met.sum(each => Int(each.weight))
   }
@@ -95,13 +108,7 @@ fn Model.refusal(self, offer: Offer, now: Moment) -> Refusal? {
   if @log[offer.log_size..].any(said => said.rule == rule.name) { return :stale }
   if not @allows(rule, offer.proposal.best.response, now) { return :stale }
   if offer.answers is some(answered) and not @due(now).has(answered) { return :stale }
-  for change in rule.remember {
-    if change is :add(name, _) and @remembered.get(name) is some(:text(_) | :flag(_)) {
-      return :cannot_add(name)
-    }
-  }
-
-  none
+  :cannot_add(try @stuck_counter(rule))
 }
 
 fn Model.confirm(edit self, offer: Offer, now: Moment) {
@@ -181,10 +188,18 @@ fn some_condition(edit rng: Rng, fact: Text) -> Condition {
   }
 }
 
+fn some_amount(edit rng: Rng) -> Int {
+  (rng.below(3) - 1) * if rng.chance(0.3) { Int.max_value() } else { 1 }
+}
+
 fn some_change(edit rng: Rng, fact: Text, is_counter: Bool) -> Change {
   match rng.below(3) {
     0 => :set(fact, :number(rng.below(3)))
-    1 => if is_counter { :add(fact, rng.below(3) - 1) } else { :set(fact, some_value(edit rng)) }
+    1 => if is_counter {
+      :add(fact, some_amount(edit rng))
+    } else {
+      :set(fact, some_value(edit rng))
+    }
     else => :forget(fact)
   }
 }
