@@ -571,3 +571,93 @@ test "an addition that has become impossible since it was proposed is refused by
   expect picker.confirm(second, at(0s)) fails :cannot_add("n")
   expect picker.memory == before
 }
+
+fn greeting(name: Str) -> Rule {
+  Rule {
+    ..rule(name),
+    occasion: name,
+    required: [:absent("met")],
+    remember: [:set("met", :flag(true))],
+  }
+}
+
+test "a stranger is greeted by only one of two speakers" {
+  var picker = picker_of([greeting("door"), greeting("desk")])
+  (door, desk) = (picker.offer("door"), picker.offer("desk"))
+  picker.confirm(door, at(0s))
+  before = picker.memory
+  expect picker.confirm(desk, at(0s)) fails :stale
+  expect picker.memory == before
+}
+
+test "a late confirmation doesn't judge optional conditions or rank again" {
+  var picker = picker_of([
+    greeting("door"),
+    Rule { ..greeting("desk"), required: [], optional: [Preference { when: :absent("met") }] },
+    Rule { ..rule("again"), occasion: "desk", required: [:present("met")] },
+  ])
+
+  (door, desk) = (picker.offer("door"), picker.offer("desk"))
+  picker.confirm(door, at(0s))
+  expect picker.offer("desk").best.rule.name == "again"
+  picker.confirm(desk, at(0s))
+  expect picker.memory.history.has_said("desk")
+}
+
+// Proposes two hints that each need a tip and take one, and confirms them in turn. Returns the
+// second's refusal, and the tips that are left.
+fn give_two_hints(tips: Int, facts: Facts) -> (Refusal?, Value) {
+  names: List<Text> = ["first", "second"]
+  hints = names.map(name => {
+    Rule { ..adding(name, "tips", -1), occasion: name, required: [:at_least("tips", 1)] }
+  })
+
+  var picker = picker_remembering("tips", :number(tips), hints)
+  proposals = names.filter_map(name => picker.propose(name, facts, at(0s), 0))
+  picker.confirm(proposals[0], at(0s))
+  picker.confirm(proposals[1], at(0s)) catch refusal {
+    return (refusal, picker.memory.facts["tips"])
+  }
+
+  (none, picker.memory.facts["tips"])
+}
+
+test "two hints can't both take the last tip" {
+  expect give_two_hints(2, Facts()) == (none, :number(0))
+  expect give_two_hints(1, Facts()) == (:stale, :number(0))
+}
+
+test "a current fact still hides a remembered one when its proposal is confirmed" {
+  expect give_two_hints(1, Map.of_pairs([("tips", :number(5))])) == (none, :number(-1))
+}
+
+test "a follow-up's answer is stale while its required conditions don't hold" {
+  var picker = picker_of([
+    Rule { ..rule("ask"), follow_up: FollowUp { occasion: "desk" } },
+    greeting("door"),
+    Rule { ..greeting("desk"), required: [:present("lit"), :absent("met")] },
+    Rule { ..rule("leave"), occasion: "leave", remember: [:forget("met")] },
+  ])
+
+  expect picker.say() == "ask"
+  desk = picker.propose_follow_up(flags(["lit"]), at(0s), 0) else panic("it's due")
+  expect picker.say("door") == "door"
+  before = picker.memory
+  expect picker.confirm(desk, at(0s)) fails :stale
+  expect picker.memory == before
+
+  expect picker.say("leave") == "leave"
+  picker.confirm(desk, at(0s))
+  expect picker.memory.follow_ups.is_empty()
+}
+
+test "a proposal from another picker is judged on this one's memory, and is stale first of all" {
+  rules = [Rule { ..adding("count", "met", 1), required: [:absent("met")] }]
+  proposal = picker_of(rules).offer()
+  saved = picker_remembering("met", :flag(true), rules).memory.to_json()
+  out_of_turns = saved.replace(`"history":{"turn":1,`, "\"history\":\{\"turn\":{Int.max_value()},")
+  expect out_of_turns != saved
+
+  var picker = Picker.new(Rulebook.new(rules), Memory.from_json(each(saved, out_of_turns)))
+  expect picker.confirm(proposal, at(0s)) fails :stale
+}
