@@ -334,6 +334,31 @@ pub fn follow_up_refusal_at_once(
   none
 }
 
+// Nothing is confirmed unless its required conditions hold, on the current facts that it was
+// proposed with and on what's remembered now. `picker` is any picker at all, so it may be what
+// `proposer` has become, after any confirmations, edits and loads.
+pub fn is_confirmed_without_its_conditions(
+  proposer: Picker,
+  request: Request,
+  is_follow_up: Bool,
+  edit picker: Picker,
+  now: Moment,
+) -> Bool {
+  claim not result
+
+  proposed = if is_follow_up {
+    proposer.propose_follow_up(request.facts, request.at, request.roll)
+  } else {
+    proposer.propose(request.occasion, request.facts, request.at, request.roll)
+  }
+
+  proposal = proposed else return false
+  known = Known { current: request.facts, remembered: picker.memory.facts }
+  is_unmet = proposal.best.rule.required.any(condition => not condition.holds(known))
+  picker.confirm(proposal, now) catch _ { return false }
+  is_unmet
+}
+
 // Other things being equal, the rule that requires more fits better.
 pub proof fn particular_fits_better(general: Rule, particular: Rule, facts: Known) {
   require particular.required.size > general.required.size
