@@ -10,11 +10,6 @@
 - **What if two pools only overlap?** Here each rule goes by its own pool, so one whose pool is
   used up may repeat a shared response before the other's is. Making it wait would silence it until
   the other rule's occasion came up.
-- **May a proposal be confirmed after another one was?** Here it may, so that two speakers can
-  overlap, unless its rule has spoken since or its response has become unavailable. Its conditions
-  and its rank aren't judged again, so two greetings that each need "met" to be absent can both be
-  confirmed. One from before an earlier save was loaded, or from another picker with the same rule,
-  is taken as this picker's own once this memory has as many confirmations.
 - **What if a follow-up is queued while one for the same occasion waits?** Here the newer one
   replaces it, so that unanswered ones can't pile up and then all come at once.
 - **Should a save that has lost a part always be refused?** Here it isn't if it has lost a whole
@@ -35,6 +30,8 @@
 9. A confirmation changes only the facts that its rule names, and drops no follow-up unless it
    answers or replaces it, or it has lapsed.
 10. Whatever I'm offered, I can confirm at once, unless the memory has run out of turns.
+11. Nothing is confirmed whose required conditions have stopped holding through what has been
+    remembered since.
 
 ## Other rules
 - A refilled pool doesn't begin with the response that was said last, unless no other is available.
@@ -49,6 +46,11 @@
   with `propose` doesn't answer it. One that has lapsed is dropped at the next confirmation. Of two
   that fall due together, the one that was queued first comes first.
 - `add` counts from the remembered value, or from 0, and ignores a current fact of the same name.
+- A proposal may be confirmed after another one was, so that two speakers can overlap, unless it has
+  become stale. One from before an earlier save was loaded, or from another picker with the same
+  rule, is judged as this picker's own once this memory has as many confirmations.
+- Required conditions are judged as things stand at the confirmation, so a proposal that was stale
+  because of them can be confirmed if they come to hold again.
 - Any edit to a rule, even to a text, makes its proposals stale. Edits to other rules don't.
 - A rulebook refuses two rules with one name, an empty pool, a required condition or a response
   that a rule lists twice, different responses with one id, two changes to a fact in one rule,

@@ -25,6 +25,14 @@ pub type Condition =
   | present(fact: Text)
   | absent(fact: Text)
 
+internal fn Condition.subject(self) -> Str {
+  match self {
+    :equals(fact, _) | :differs(fact, _) | :one_of(fact, _) => fact
+    :at_least(fact, _) | :at_most(fact, _) | :between(fact, _, _) => fact
+    :present(fact) | :absent(fact) => fact
+  }
+}
+
 internal fn Condition.holds(self, facts: Known) -> Bool {
   match self {
     :equals(fact, value) => facts.get(fact) is some(found) and found == value

@@ -18,6 +18,10 @@ pub type Proposal {
   pub readonly runners_up: List<Candidate>,
   pub readonly answers: Pending? = none,
   made_after: Turn,
+
+  // The current facts that the best rule's required conditions look at. Callers may pass hundreds,
+  // so the rest aren't copied.
+  facts: Facts,
 }
   claim is_well_formed(@best.rule.value)
 
@@ -50,12 +54,15 @@ pub fn Picker.propose(self, occasion: Str, facts: Facts, now: Moment, roll: Int)
     proposal.answers is none and proposal.made_after == @memory.history.turn
   }
 
+  claim if result is some(proposal) { proposal.best.rule.sees_alike(proposal.facts, facts) }
+
   var rng = random.new(roll)
   var ranked = @candidates(@book.rules_for(occasion), facts, now, edit rng)
   if ranked.is_empty() { return none }
   rank(edit ranked, edit rng)
   best = ranked.remove(0)
-  Proposal { best, runners_up: ranked, made_after: @memory.history.turn }
+  relevant = best.rule.relevant_facts(facts)
+  Proposal { best, runners_up: ranked, made_after: @memory.history.turn, facts: relevant }
 }
 
 // Proposes a response to the follow-up that has been due longest, of those that have one. It stays
@@ -117,7 +124,9 @@ pub fn Picker.cancel_follow_up(edit self, occasion: Str) -> ignorable Bool {
 // A proposal is stale if its rule has spoken since it was made (so it can't be confirmed twice), if
 // its response may no longer be said, or if the follow-up that it answers is no longer due. It's
 // also stale if it was made at a later turn than this memory has reached, as when an earlier save
-// has been loaded since, or if its rule has been edited or has left the book.
+// has been loaded since, or if its rule has been edited or has left the book. And it's stale if its
+// rule's required conditions don't hold, on the current facts that it was proposed with and on
+// what's remembered now.
 pub fn Picker.confirm(edit self, proposal: Proposal, now: Moment) fails Refusal {
   claim if fails { identical(self, old self) }
 
@@ -203,6 +212,7 @@ pub fn Picker.confirm(edit self, proposal: Proposal, now: Moment) fails Refusal 
   if not @book.has(proposal.best.rule) { fail :stale }
   if proposal.made_after > @memory.history.turn { fail :stale }
   if @memory.history.has_spoken_since(rule, proposal.made_after) { fail :stale }
+  if not rule.applies(@known(proposal.facts)) { fail :stale }
   if not @memory.history.sayable(rule, now).has(response) { fail :stale }
   if proposal.answers is some(pending) {
     if not @memory.follow_ups.has(pending) or not pending.is_due(now) { fail :stale }
@@ -268,6 +278,7 @@ spec fn Picker.is_stale(self, proposal: Proposal, now: Moment) -> Bool {
   not @book.rules_for(best.rule.occasion).has(best.rule)
     or proposal.made_after > @memory.history.turn
     or @is_overtaken(proposal)
+    or not best.rule.applies(@known(proposal.facts))
     or not best.rule.pool.has(best.response)
     or not @memory.history.may_say(best.rule.value, best.response, now)
     or (proposal.answers is some(pending)

@@ -165,18 +165,6 @@ test "a proposal from before a load can be confirmed once, when the memory has c
   expect loaded.confirm(proposal, at(0s)) fails :stale
 }
 
-test "a late confirmation doesn't judge the conditions again" {
-  hello = Rule { ..rule("hello"), required: [:absent("met")], remember: [:set("met", :flag(true))] }
-  var picker = picker_of([
-    hello,
-    Rule { ..hello, name: "hello when hurt", occasion: "hurt", pool: [line("hi")] },
-  ])
-  proposal = picker.offer()
-  expect [picker.say("hurt"), picker.say()] == ["hi", "-"]
-  picker.confirm(proposal, at(0s))
-  expect picker.memory.history.has_said("hello")
-}
-
 test "unrelated proposals can be confirmed in any order" {
   var picker = picker_of([rule("a"), Rule { ..rule("b"), occasion: "hurt" }])
   first = picker.offer()

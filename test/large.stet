@@ -13,26 +13,33 @@ fn numbered_rule(n: Int, occasions: Int, pool_size: Int) -> Rule {
 }
 
 // Speaks as many times as there are turns, and panics unless each response is a new one.
-fn run(title: Str, rules: [Rule], occasions: Int, turns: Int) {
+fn run(title: Str, rules: [Rule], occasions: Int, turns: Int, facts: Facts = Facts()) {
   started = Clock.monotonic()
   var picker = Picker.new(Rulebook.new(rules)), said = Set<Text>()
   loaded = Clock.monotonic()
   now = Moment.epoch()
   for turn in 0..turns {
-    proposal = picker.propose("occasion {turn % occasions}", Facts(), now, turn)
+    proposal = picker.propose("occasion {turn % occasions}", facts, now, turn)
       else panic("there are responses left")
     picker.confirm(proposal, now)
     if not said.add(proposal.best.response.id) { panic("a response came back too soon") }
   }
 
-  per_turn = (Clock.monotonic() - loaded) / turns
+  per_turn = F64((Clock.monotonic() - loaded).micros()) / F64(turns)
   if Memory.from_json(picker.memory.to_json()) != picker.memory { panic("the save lost something") }
-  Console.print("{title}: {loaded - started} to load, {per_turn} a turn")
+  Console.print("{title}: {loaded - started} to load, {per_turn.to_fixed(1)}us a turn")
 }
 
 fn main() {
   many = List.filled_by(100_000, n => Rule { ..numbered_rule(n, 1000, 4), cooldown: 1h })
   run("100,000 rules for 1,000 occasions", many, occasions: 1000, turns: 10_000)
+
+  current: Facts = Map.of_pairs(List.filled_by(500, n => ("current {n}", :text("Value {n}"))))
+  sparse = List.filled_by(1000, n => {
+    Rule { ..numbered_rule(n, 1000, 4), required: [:present("current {n % 500}")] }
+  })
+
+  run("One rule an occasion, and 500 current facts", sparse, 1000, turns: 4000, facts: current)
 
   crowded = List.filled_by(100_000, n => Rule { ..numbered_rule(n, 1, 4), once: true })
   run("100,000 rules for one occasion", crowded, occasions: 1, turns: 5)

@@ -99,13 +99,14 @@ fn Model.due(self, now: Moment) -> List<Waiting> {
   @waiting.filter(each => each.from <= now <= (each.until else now)).sorted_by(each => each.from)
 }
 
-// A proposal, with how much had been said when it was made.
-data Offer { proposal: Proposal, log_size: Int, answers: Waiting? }
+// A proposal, with all the current facts and how much had been said when it was made.
+data Offer { proposal: Proposal, facts: Facts, log_size: Int, answers: Waiting? }
 
 fn Model.refusal(self, offer: Offer, now: Moment) -> Refusal? {
   rule = offer.proposal.best.rule.value
   if not @rules.has(rule) or offer.log_size > @log.size { return :stale }
   if @log[offer.log_size..].any(said => said.rule == rule.name) { return :stale }
+  if rule.required.any(each => not @holds(each, offer.facts)) { return :stale }
   if not @allows(rule, offer.proposal.best.response, now) { return :stale }
   if offer.answers is some(answered) and not @due(now).has(answered) { return :stale }
   :cannot_add(try @stuck_counter(rule))
@@ -277,7 +278,7 @@ fn checked_offer(picker: Picker, model: Model, now: Moment, edit rng: Rng) -> Of
     occasion = some_occasion(edit rng)
     proposed = picker.propose(occasion, facts, now, roll)
     model.expect_ranking(proposed, occasion, facts, now)
-    return Offer { proposal: try proposed, log_size: model.log.size, answers: none }
+    return Offer { proposal: try proposed, facts, log_size: model.log.size, answers: none }
   }
 
   due = model.due(now).filter(each => not model.fits(each.occasion, facts, now).is_empty())
@@ -285,7 +286,7 @@ fn checked_offer(picker: Picker, model: Model, now: Moment, edit rng: Rng) -> Of
   expect (proposed is none) == due.is_empty()
   proposal = try proposed
   model.expect_ranking(proposal, due[0].occasion, facts, now)
-  Offer { proposal, log_size: model.log.size, answers: due[0] }
+  Offer { proposal, facts, log_size: model.log.size, answers: due[0] }
 }
 
 fn expect_same_memory(picker: Picker, model: Model) {
