@@ -649,3 +649,10 @@ test "a proposal from another picker is judged on this one's memory, and is stal
   var picker = Picker.new(Rulebook.new(rules), Memory.from_json(each(saved, out_of_turns)))
   expect picker.confirm(proposal, at(0s)) fails :stale
 }
+
+test "bounds that meet are accepted, and allow just that number" {
+  picker = picker_of([Rule { ..rule("a"), required: [:between("x", 5, 5)] }])
+  x = each(4, 5, 6)
+  facts: Facts = Map.of_pairs([("x", :number(x))])
+  expect (picker.propose("idle", facts, at(0s), 0) is not none) == (x == 5)
+}

@@ -1,5 +1,6 @@
 import ./helpers { line, pool_rule, rule }
-import ./rules { FollowUp }
+import ./facts { Condition }
+import ./rules { FollowUp, Preference }
 
 test "rules are found by their occasion" {
   book = Rulebook.new([rule("a"), Rule { ..rule("b"), occasion: "hurt" }, rule("c")])
@@ -78,4 +79,21 @@ test "the follow-up of every response is checked, and so is one that they all ov
 
   pool[each(0..3)].follow_up = unknown
   expect complaint([pool_rule("a", pool)]) == expected
+}
+
+// The condition comes after another, as a required one or as an optional one.
+fn with_condition(condition: Condition, is_required: Bool) -> Rule {
+  conditions: List<Condition> = [:absent("other than {condition}"), condition]
+  if is_required { return Rule { ..rule("b"), required: conditions } }
+  Rule { ..rule("b"), optional: conditions.map(when => Preference { when }) }
+}
+
+test "a condition that can never hold is a mistake" {
+  slip: Condition = each(:between("x", 5, 1), :between("x", 5, 4), :one_of("x", []))
+  expect complaint([rule("a"), with_condition(slip, each(true, false))])
+    == `the rule "b" has a condition on "x" that can never hold`
+}
+
+test "conditions that only contradict one another are accepted" {
+  expect complaint([Rule { ..rule("a"), required: [:at_least("x", 5), :at_most("x", 1)] }]) is none
 }

@@ -73,6 +73,17 @@ test "rules from JSON are checked like any others" {
   }
 }
 
+test "a condition in JSON that can never hold is refused" {
+  (right, wrong) = each(
+    (`{"absent": "busy"}`, `{"between": ["x", 5, 1]}`),
+    (`{"between": ["hour", 6, 11]}`, `{"one_of": ["x", []]}`),
+  )
+  expect Rulebook.from_json(rules_json.replace(right, wrong)) fails InvalidRule {
+    rule: "greet",
+    ..,
+  }
+}
+
 test "a damaged memory is refused" {
   saved = greeted(Moment.epoch()).memory.to_json()
   damaged: Text =
