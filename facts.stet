@@ -46,6 +46,10 @@ internal fn Condition.holds(self, facts: Known) -> Bool {
   }
 }
 
+internal spec fn Condition.is_satisfiable(self) -> Bool {
+  any facts: Facts { @holds(Known { current: facts, remembered: facts }) }
+}
+
 // A change to a remembered fact. `add` counts from 0 if the fact isn't remembered yet.
 pub type Change = set(fact: Text, value: Value) | add(fact: Text, amount: Int) | forget(fact: Text)
 

@@ -178,6 +178,7 @@ spec fn is_filed(rule: Frozen<Rule>, responses: [Response], by_response: Index) 
 spec fn is_valid(rules: [Rule]) -> Bool {
   rules.all_distinct(rule => rule.name) and every rule in rules {
     is_well_formed(rule)
+      and has_satisfiable_conditions(rule)
       and (every other in rules { agree_on_responses(rule, other) })
       and is_answered(rule.follow_up, rules)
       and (every response in rule.pool { is_answered(response.follow_up, rules) })
@@ -192,6 +193,12 @@ internal spec fn is_well_formed(rule: Rule) -> Bool {
     and rule.required.all_distinct(condition => condition)
     and rule.pool.all_distinct(response => response.id)
     and rule.remember.all_distinct(change => change.target())
+}
+
+// Each by itself. Together they may still contradict one another.
+spec fn has_satisfiable_conditions(rule: Rule) -> Bool {
+  (every condition in rule.required { condition.is_satisfiable() })
+    and every preference in rule.optional { preference.when.is_satisfiable() }
 }
 
 spec fn agree_on_responses(a: Rule, b: Rule) -> Bool {
