@@ -54,8 +54,9 @@
 - Any edit to a rule, even to a text, makes its proposals stale. Edits to other rules don't.
 - A rulebook refuses two rules with one name, an empty pool, a required condition or a response
   that a rule lists twice, different responses with one id, two changes to a fact in one rule,
-  adding to a fact that a rule sets to a non-number, and a follow-up that no rule answers. In JSON it
-  also refuses an unknown field. Weights and lengths of time can't be negative.
+  adding to a fact that a rule sets to a non-number, a follow-up that no rule answers, and a required
+  or optional condition that can never hold. In JSON it also refuses an unknown field. Weights and
+  lengths of time can't be negative.
 - Memory keeps the uses of rules and responses that have left the book, in case they come back. An
   edited `once` or `cooldown` applies to earlier uses too, and a cooldown runs from the latest
   confirmation, even if the clock had gone back by then.

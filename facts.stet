@@ -46,8 +46,44 @@ internal fn Condition.holds(self, facts: Known) -> Bool {
   }
 }
 
+// False for bounds that are the wrong way around, and for a `one_of` with no values.
+internal fn Condition.can_hold(self) -> Bool {
+  claim result == @is_satisfiable() by { @satisfy_with(@example()) }
+
+  match self {
+    :between(_, low, high) => low <= high
+    :one_of(_, values) => not values.is_empty()
+    :equals(_, _) | :differs(_, _) | :at_least(_, _) | :at_most(_, _) => true
+    :present(_) | :absent(_) => true
+  }
+}
+
 internal spec fn Condition.is_satisfiable(self) -> Bool {
   any facts: Facts { @holds(Known { current: facts, remembered: facts }) }
+}
+
+// Facts that satisfy the condition, if any do.
+spec fn Condition.example(self) -> Facts {
+  match self {
+    :equals(fact, value) => only(fact, value)
+    :differs(fact, value) => only(fact, :flag(value != :flag(true)))
+    :one_of(fact, values) => only(fact, values.first() else :flag(true))
+    :at_least(fact, n) | :at_most(fact, n) | :between(fact, n, _) => only(fact, :number(n))
+    :present(fact) => only(fact, :flag(true))
+    :absent(_) => Facts()
+  }
+}
+
+// Only proofs use this, but a spec function can't fill a Map.
+fn only(fact: Str, value: Value) -> Facts {
+  var facts = Facts()
+  facts[fact] = value
+  facts
+}
+
+// Gives the prover a value for the `any` in `is_satisfiable`.
+proof fn Condition.satisfy_with(self, facts: Facts) {
+  claim if @holds(Known { current: facts, remembered: facts }) { @is_satisfiable() }
 }
 
 // A change to a remembered fact. `add` counts from 0 if the fact isn't remembered yet.

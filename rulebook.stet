@@ -12,6 +12,7 @@ pub type Mistake =
   | duplicate_change(fact: Text)
   | not_a_counter(fact: Text)
   | unknown_follow_up(occasion: Text)
+  | impossible_condition(fact: Text)
 
 pub data InvalidRule { rule: Text, mistake: Mistake }
 
@@ -27,6 +28,7 @@ InvalidRule is Shown {
       :not_a_counter(fact) =>
         "adds to \"{fact}\", which a rule sets to something other than a number"
       :unknown_follow_up(occasion) => "follows up with \"{occasion}\", which no rule answers"
+      :impossible_condition(fact) => "has a condition on \"{fact}\" that can never hold"
     }
 
     "the rule \"{@rule}\" {reason}"
@@ -248,6 +250,7 @@ fn check(rules: [Rule]) fails InvalidRule {
 
     invariant rules[..at].all_distinct(each => each.name)
     invariant every done in rules[..at] { is_well_formed(done) and checker.suits_the_book(done) }
+    invariant every done in rules[..at] { has_satisfiable_conditions(done) }
 
     if checker.find_mistake(rule) is some(mistake) { fail InvalidRule { rule: rule.name, mistake } }
   }
@@ -277,6 +280,7 @@ fn Checker.find_mistake(edit self, rule: Rule) -> Mistake? {
   claim (result is none)
     == (not (old @names).has(rule.name)
       and is_well_formed(rule)
+      and has_satisfiable_conditions(rule)
       and (old self).suits_the_book(rule)
       and every response in rule.pool {
         if (old @responses).get(response.id) is some(earlier) { earlier == response }
@@ -337,6 +341,14 @@ fn Checker.find_mistake(edit self, rule: Rule) -> Mistake? {
     // A confirmation checks each change against the facts as they were before any of them.
     if not changed.add(change.target()) { return :duplicate_change(change.target()) }
     if change is :add(fact, _) and @non_numbers.has(fact) { return :not_a_counter(fact) }
+  }
+
+  for condition in rule.required {
+    if not condition.can_hold() { return :impossible_condition(condition.subject()) }
+  }
+
+  for preference in rule.optional {
+    if not preference.when.can_hold() { return :impossible_condition(preference.when.subject()) }
   }
 
   none

@@ -183,7 +183,10 @@ fn some_condition(edit rng: Rng, fact: Text) -> Condition {
     2 => :one_of(fact, [some_value(edit rng), some_value(edit rng)])
     3 => :at_least(fact, rng.below(3))
     4 => :at_most(fact, rng.below(3))
-    5 => :between(fact, rng.below(2), rng.below(3))
+    5 => {
+      (a, b) = (rng.below(2), rng.below(3))
+      :between(fact, min(a, b), max(a, b))
+    }
     6 => :present(fact)
     else => :absent(fact)
   }
