@@ -1,21 +1,7 @@
 # Notes
 
 ## Open questions
-- **How is fit measured?** The spec doesn't say. Here it's 1 for each required condition, plus the
-  weight of each optional one that holds. So "health is at most 10" only ties with "health is at
-  most 50", unless the narrower rule lists both, and a heavy optional fact can outweigh several
-  required ones.
-- **What if the rest of a pool is cooling down?** Here the rule is unavailable until one of those
-  responses is ready, since saying any other would repeat it before the pool is used up.
-- **What if two pools only overlap?** Here each rule goes by its own pool, so one whose pool is
-  used up may repeat a shared response before the other's is. Making it wait would silence it until
-  the other rule's occasion came up.
-- **What if a follow-up is queued while one for the same occasion waits?** Here the newer one
-  replaces it, so that unanswered ones can't pile up and then all come at once.
-- **Should a save that has lost a part always be refused?** Here it isn't if it has lost a whole
-  entry or a `patience`, or a `delay` inside a user's own JSON type, so a one-time response could
-  return, or a follow-up come early or late. Noticing them all takes a new version of the format,
-  with a checksum. Earlier releases couldn't read that, and nobody could edit a save by hand.
+None.
 
 ## What must always hold
 1. I'm only offered a response whose rule is for this occasion and has all its required facts.
@@ -34,6 +20,12 @@
     remembered since.
 
 ## Other rules
+- Fit is 1 for each required condition, plus the weight of each optional one that holds. So "health
+  is at most 10" only ties with "health is at most 50", unless the narrower rule lists both, and a
+  heavy optional fact can outweigh several required ones.
+- A pool waits for its last unused response to cool down, and its rule is unavailable until then.
+- Where pools only overlap, each rule goes by its own. So one whose pool is used up may repeat a
+  shared response before the other's is.
 - A refilled pool doesn't begin with the response that was said last, unless no other is available.
   That's judged when it's proposed, and not again when it's confirmed.
 - A pool that's used up is refilled when any rule next says one of its responses, and that one
@@ -42,6 +34,7 @@
   stays available.
 - A cooldown is over at the instant that it ends. Bounds include their ends, and so does a patience.
 - A response's own follow-up is queued in place of its rule's.
+- A newer follow-up replaces the one that's waiting for its occasion.
 - A follow-up that nothing can answer yet stays queued, and holds up no other. Raising its occasion
   with `propose` doesn't answer it. One that has lapsed is dropped at the next confirmation. Of two
   that fall due together, the one that was queued first comes first.
@@ -60,3 +53,4 @@
 - Memory keeps the uses of rules and responses that have left the book, in case they come back. An
   edited `once` or `cooldown` applies to earlier uses too, and a cooldown runs from the latest
   confirmation, even if the clock had gone back by then.
+- Saves keep their format, and have no checksum. README.md lists the losses that go unnoticed.
