@@ -17,7 +17,7 @@ None.
    answers or replaces it, or it has lapsed.
 10. Whatever I'm offered, I can confirm at once, unless the memory has run out of turns.
 11. Nothing is confirmed whose required conditions have stopped holding through what has been
-    remembered since.
+    remembered since it was proposed.
 
 ## Other rules
 - Fit is 1 for each required condition, plus the weight of each optional one that holds. So "health

@@ -19,11 +19,23 @@ pub type Proposal {
   pub readonly answers: Pending? = none,
   made_after: Turn,
 
-  // The current facts that the best rule's required conditions look at. Callers may pass hundreds,
-  // so the rest aren't copied.
-  facts: Facts,
+  // For each required condition of the best rule, whether a current fact met it. That hides the
+  // remembered one, so the condition goes on holding, and no fact has to be copied.
+  is_settled: List<Bool>,
 }
   claim is_well_formed(@best.rule.value)
+  claim @is_settled.size == @best.rule.required.size
+
+// Whether the best rule applies, with these remembered facts and the proposal's own current ones.
+fn Proposal.still_applies(self, remembered: Facts) -> Bool {
+  no_facts = Facts()
+  known = Known { current: no_facts, remembered }
+  for at, condition in @best.rule.required {
+    if not @is_settled[at] and not condition.holds(known) { return false }
+  }
+
+  true
+}
 
 // Why a proposal couldn't be confirmed.
 pub type Refusal = stale | cannot_add(fact: Text) | out_of_turns
@@ -54,15 +66,21 @@ pub fn Picker.propose(self, occasion: Str, facts: Facts, now: Moment, roll: Int)
     proposal.answers is none and proposal.made_after == @memory.history.turn
   }
 
-  claim if result is some(proposal) { proposal.best.rule.sees_alike(proposal.facts, facts) }
+  // Whatever is remembered later, its conditions are judged as if it had kept all of `facts`.
+  claim if result is some(proposal) {
+    every remembered: Facts {
+      proposal.still_applies(remembered)
+        == proposal.best.rule.applies(Known { current: facts, remembered })
+    }
+  }
 
   var rng = random.new(roll)
   var ranked = @candidates(@book.rules_for(occasion), facts, now, edit rng)
   if ranked.is_empty() { return none }
   rank(edit ranked, edit rng)
   best = ranked.remove(0)
-  relevant = best.rule.relevant_facts(facts)
-  Proposal { best, runners_up: ranked, made_after: @memory.history.turn, facts: relevant }
+  is_settled = best.rule.required.map(condition => facts.has(condition.subject()))
+  Proposal { best, runners_up: ranked, made_after: @memory.history.turn, is_settled }
 }
 
 // Proposes a response to the follow-up that has been due longest, of those that have one. It stays
@@ -212,7 +230,7 @@ pub fn Picker.confirm(edit self, proposal: Proposal, now: Moment) fails Refusal 
   if not @book.has(proposal.best.rule) { fail :stale }
   if proposal.made_after > @memory.history.turn { fail :stale }
   if @memory.history.has_spoken_since(rule, proposal.made_after) { fail :stale }
-  if not rule.applies(@known(proposal.facts)) { fail :stale }
+  if not proposal.still_applies(@memory.facts) { fail :stale }
   if not @memory.history.sayable(rule, now).has(response) { fail :stale }
   if proposal.answers is some(pending) {
     if not @memory.follow_ups.has(pending) or not pending.is_due(now) { fail :stale }
@@ -278,7 +296,7 @@ spec fn Picker.is_stale(self, proposal: Proposal, now: Moment) -> Bool {
   not @book.rules_for(best.rule.occasion).has(best.rule)
     or proposal.made_after > @memory.history.turn
     or @is_overtaken(proposal)
-    or not best.rule.applies(@known(proposal.facts))
+    or not proposal.still_applies(@memory.facts)
     or not best.rule.pool.has(best.response)
     or not @memory.history.may_say(best.rule.value, best.response, now)
     or (proposal.answers is some(pending)

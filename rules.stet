@@ -41,31 +41,6 @@ internal fn Rule.applies(self, facts: Known) -> Bool {
   @required.all(condition => condition.holds(facts))
 }
 
-// Those of the current facts that the required conditions look at.
-internal fn Rule.relevant_facts(self, current: Facts) -> Facts {
-  claim @sees_alike(result, current)
-
-  var relevant = Facts()
-  for at, condition in @required {
-    invariant every done in @required[..at] {
-      relevant.get(done.subject()) == current.get(done.subject())
-    }
-
-    invariant every fact, _ in relevant { current.has(fact) }
-
-    if current.get(condition.subject()) is some(value) { relevant[condition.subject()] = value }
-  }
-
-  relevant
-}
-
-// Whatever is remembered, the rule applies with these current facts just when it does with those.
-internal spec fn Rule.sees_alike(self, these: Facts, those: Facts) -> Bool {
-  every remembered: Facts {
-    @applies(Known { current: these, remembered }) == @applies(Known { current: those, remembered })
-  }
-}
-
 // The first of the rule's changes that can't be made to these remembered facts, if there is one.
 internal fn Rule.impossible_change(self, remembered: Facts) -> read Change? {
   claim (result is none) == @can_remember(remembered)
