@@ -18,6 +18,8 @@ None.
 10. Whatever I'm offered, I can confirm at once, unless the memory has run out of turns.
 11. Nothing is confirmed whose required conditions have stopped holding through what has been
     remembered since it was proposed.
+12. Unless it's urgent, nothing is offered or confirmed within a group's gap, or beyond its limit.
+13. A save doesn't grow without bound as confirmations mount up.
 
 ## Other rules
 - Fit is 1 for each required condition, plus the weight of each optional one that holds. So "health
@@ -44,13 +46,28 @@ None.
   rule, is judged as this picker's own once this memory has as many confirmations.
 - Required conditions are judged as things stand at the confirmation, so a proposal that was stale
   because of them can be confirmed if they come to hold again.
-- Any edit to a rule, even to a text, makes its proposals stale. Edits to other rules don't.
+- Any edit to a rule, even to a text, makes its proposals stale. Edits to other rules don't, and an
+  edit to a group does only by closing it.
 - A rulebook refuses two rules with one name, an empty pool, a required condition or a response
   that a rule lists twice, different responses with one id, two changes to a fact in one rule,
   adding to a fact that a rule sets to a non-number, a follow-up that no rule answers, and a required
   or optional condition that can never hold. In JSON it also refuses an unknown field. Weights and
   lengths of time can't be negative.
+- It also refuses two groups with one name, and a rule that lists an unknown group or lists one
+  twice. A limit's count is from 1 to 100, and its window is above 0. It accepts an unused group, and
+  an urgent rule with no groups.
 - Memory keeps the uses of rules and responses that have left the book, in case they come back. An
   edited `once` or `cooldown` applies to earlier uses too, and a cooldown runs from the latest
   confirmation, even if the clock had gone back by then.
+- A confirmation counts in the groups that its own rule lists at the time, even if it's urgent. It
+  doesn't count in those of another rule that shares its response.
+- A group is closed until its gap has passed since its latest confirmation, and its window since its
+  `count`th latest. "Latest" goes by the order of confirming, so an urgent rule that's confirmed after
+  the clock went back can bring the opening forward.
+- If the clock goes back, a group waits for it to catch up with its latest confirmation, even if it
+  has only a limit, and that has room. One with no gap and no limit is always open.
+- A closed group makes its rules unavailable, and their proposals stale until it opens, unless they're
+  urgent. Urgency adds nothing to fit, and lifts nothing else.
+- Memory keeps each group's latest 100 confirmations by its name, even if it has no limit or has left
+  the book. An edited gap or limit applies to them. In a save from before groups, all are open.
 - Saves keep their format, and have no checksum. README.md lists the losses that go unnoticed.
