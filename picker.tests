@@ -656,3 +656,13 @@ test "bounds that meet are accepted, and allow just that number" {
   facts: Facts = Map.of_pairs([("x", :number(x))])
   expect (picker.propose("idle", facts, at(0s), 0) is not none) == (x == 5)
 }
+
+// Callers replay sessions from their rolls. These answers are from before there were groups.
+test "the same rolls give the same proposals as they always have" {
+  var picker = picker_of(["a", "b", "c"].map(name => {
+    Rule { ..pool_rule(name, List.filled_by(3, n => line("{name}{n}"))), cooldown: 2s }
+  }))
+
+  said = List.filled_by(12, n => picker.say(after: n * 1s, roll: n))
+  expect said.join(" ") == "a1 b2 c2 b1 c1 a0 b0 a2 b2 c0 b0 c1"
+}
