@@ -10,6 +10,7 @@ must only panic explicitly
 
 import ./facts
 import ./follow_ups
+import ./groups
 import ./history
 import ./memory
 import ./picker
@@ -27,6 +28,12 @@ pub type Preference = rules.Preference
 pub type FollowUp = rules.FollowUp
 pub type Response = rules.Response
 pub type Rule = rules.Rule
+
+// Pacing them.
+pub type Group = groups.Group
+pub type Limit = groups.Limit
+pub type Count = groups.Count
+pub type Window = groups.Window
 
 // Checking them.
 pub type Rulebook = rulebook.Rulebook

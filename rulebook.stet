@@ -1,6 +1,7 @@
-// A set of rules that has been checked for mistakes, and indexed by occasion and by response.
+// Rules and their groups, checked for mistakes, and indexed by occasion and by response.
 
 import json
+import ./groups { Group }
 import ./rules { FollowUp, Response, Rule }
 
 pub type Mistake =
@@ -13,7 +14,12 @@ pub type Mistake =
   | not_a_counter(fact: Text)
   | unknown_follow_up(occasion: Text)
   | impossible_condition(fact: Text)
+  | unknown_group(group: Text)
+  | duplicate_group(group: Text)
+  | duplicate_group_name(group: Text)
 
+// `rule` is empty for `:duplicate_group_name`, which is no rule's mistake. A failure type of its
+// own would break callers that use no groups, and list or match on what a rulebook can fail with.
 pub data InvalidRule { rule: Text, mistake: Mistake }
 
 InvalidRule is Shown {
@@ -29,6 +35,9 @@ InvalidRule is Shown {
         "adds to \"{fact}\", which a rule sets to something other than a number"
       :unknown_follow_up(occasion) => "follows up with \"{occasion}\", which no rule answers"
       :impossible_condition(fact) => "has a condition on \"{fact}\" that can never hold"
+      :unknown_group(group) => "lists the group \"{group}\", which the book doesn't have"
+      :duplicate_group(group) => "lists the group \"{group}\" twice"
+      :duplicate_group_name(group) => return "two groups are named \"{group}\""
     }
 
     "the rule \"{@rule}\" {reason}"
@@ -36,9 +45,10 @@ InvalidRule is Shown {
 }
 
 type Index = Map<Text, List<Frozen<Rule>>>
+type Groups = Map<Text, Group>
 
 // A copy of a Rulebook shares its rules, so one book can serve many pickers.
-pub type Rulebook { by_occasion: Frozen<Index>, by_response: Frozen<Index> }
+pub type Rulebook { by_occasion: Frozen<Index>, by_response: Frozen<Index>, groups: Frozen<Groups> }
   claim every occasion, rules in @by_occasion.value {
     every rule in rules { rule.occasion == occasion and is_well_formed(rule.value) }
   }
@@ -68,9 +78,9 @@ pub type Rulebook { by_occasion: Frozen<Index>, by_response: Frozen<Index> }
     }
   }
 
-// Fails at the first rule that has a mistake.
-pub fn Rulebook.new(rules: [Rule]) -> Rulebook fails InvalidRule {
-  claim succeeds == is_valid(rules)
+// Fails at the first group that has a mistake, or else at the first rule.
+pub fn Rulebook.new(rules: [Rule], groups: [Group] = []) -> Rulebook fails InvalidRule {
+  claim succeeds == (is_valid(rules) and has_valid_groups(rules, groups))
 
   // Every rule is filed under its occasion, and nothing else is.
   claim if succeeds {
@@ -87,12 +97,38 @@ pub fn Rulebook.new(rules: [Rule]) -> Rulebook fails InvalidRule {
     }
   }
 
-  check(rules)
+  // Every group is filed under its name, and nothing else is.
+  claim if succeeds {
+    every group in groups { result.group(group.name) == group }
+  }
+
+  claim if succeeds {
+    every name: Text {
+      if result.group(name) is some(group) { group.name == name and groups.has(group) }
+    }
+  }
+
+  by_name = index_groups(groups)
+  check(rules, by_name)
   frozen = rules.map(rule => Frozen.of(rule))
   Rulebook {
     by_occasion: Frozen.of(group_by_occasion(frozen)),
     by_response: Frozen.of(group_by_response(frozen)),
+    groups: Frozen.of(by_name),
   }
+}
+
+fn index_groups(groups: [Group]) -> Groups fails InvalidRule {
+  var index = Groups()
+  for group in groups {
+    if index.has(group.name) {
+      fail InvalidRule { rule: "", mistake: :duplicate_group_name(group.name) }
+    }
+
+    index[group.name] = group
+  }
+
+  index
 }
 
 fn group_by_occasion(rules: [Frozen<Rule>]) -> Index {
@@ -140,6 +176,8 @@ pub fn Rulebook.from_json(source: [u8]) -> Rulebook fails json.Error | InvalidRu
 pub fn Rulebook.rules_for(self, occasion: Str) -> [Frozen<Rule>] {
   @by_occasion.value.get(occasion) else []
 }
+
+internal fn Rulebook.group(self, name: Str) -> read Group? { @groups.value.get(name) }
 
 // Returns the rules whose pools have this response.
 internal fn Rulebook.rules_listing(self, response_id: Str) -> [Frozen<Rule>] {
@@ -190,6 +228,14 @@ spec fn is_valid(rules: [Rule]) -> Bool {
   }
 }
 
+spec fn has_valid_groups(rules: [Rule], groups: [Group]) -> Bool {
+  groups.all_distinct(group => group.name) and every rule in rules {
+    rule.groups.all_distinct(name => name) and every name in rule.groups {
+      any group in groups { group.name == name }
+    }
+  }
+}
+
 internal spec fn is_well_formed(rule: Rule) -> Bool {
   not rule.pool.is_empty()
     and rule.required.all_distinct(condition => condition)
@@ -223,8 +269,9 @@ spec fn is_set_to_non_number(fact: Str, rules: [Rule]) -> Bool {
   }
 }
 
-fn check(rules: [Rule]) fails InvalidRule {
-  claim succeeds == is_valid(rules)
+fn check(rules: [Rule], groups: Groups) fails InvalidRule {
+  claim succeeds
+    == (is_valid(rules) and every rule in rules { lists_known_groups_once(rule, groups) })
 
   var checker = Checker {
     occasions: Set.of(rules.map(rule => rule.occasion)),
@@ -252,8 +299,24 @@ fn check(rules: [Rule]) fails InvalidRule {
     invariant every done in rules[..at] { is_well_formed(done) and checker.suits_the_book(done) }
     invariant every done in rules[..at] { has_satisfiable_conditions(done) }
 
-    if checker.find_mistake(rule) is some(mistake) { fail InvalidRule { rule: rule.name, mistake } }
+    if (checker.find_mistake(rule) else find_group_mistake(rule, groups)) is some(mistake) {
+      fail InvalidRule { rule: rule.name, mistake }
+    }
   }
+}
+
+spec fn lists_known_groups_once(rule: Rule, groups: Groups) -> Bool {
+  rule.groups.all_distinct(name => name) and every name in rule.groups { groups.has(name) }
+}
+
+fn find_group_mistake(rule: Rule, groups: Groups) -> Mistake? {
+  var listed = Set<Text>()
+  for name in rule.groups {
+    if not groups.has(name) { return :unknown_group(name) }
+    if not listed.add(name) { return :duplicate_group(name) }
+  }
+
+  none
 }
 
 // `names` and `responses` are those of the rules that have been checked so far.

@@ -9,8 +9,8 @@ test "rules are found by their occasion" {
   expect book.rules_for("other").is_empty()
 }
 
-fn complaint(rules: [Rule]) -> Text? {
-  _ = Rulebook.new(rules) catch e { return "{e}" }
+fn complaint(rules: [Rule], groups: [Group] = []) -> Text? {
+  _ = Rulebook.new(rules, groups) catch e { return "{e}" }
   none
 }
 
@@ -96,4 +96,29 @@ test "a condition that can never hold is a mistake" {
 
 test "conditions that only contradict one another are accepted" {
   expect complaint([Rule { ..rule("a"), required: [:at_least("x", 5), :at_most("x", 1)] }]) is none
+}
+
+test "two groups can't have one name, even if they agree" {
+  voice = Group { name: "voice", gap: 5s }
+  groups = [voice, Group { name: "tips" }, each(voice, Group { name: "voice" })]
+  expect complaint([rule("a")], groups) == `two groups are named "voice"`
+  expect Rulebook.new([], groups) fails InvalidRule {
+    rule: "",
+    mistake: :duplicate_group_name("voice"),
+  }
+}
+
+test "a rule lists only groups of the book, and each once" {
+  groups = [Group { name: "voice" }, Group { name: "tips" }]
+  expect complaint([Rule { ..rule("a"), groups: ["tips", "voice"] }], groups) is none
+  expect complaint([rule("a"), Rule { ..rule("b"), groups: ["tips", "vioce"] }], groups)
+    == `the rule "b" lists the group "vioce", which the book doesn't have`
+  expect complaint([Rule { ..rule("a"), groups: ["voice", "tips", "voice"] }], groups)
+    == `the rule "a" lists the group "voice" twice`
+  expect complaint([Rule { ..rule("a"), groups: ["voice"] }])
+    == `the rule "a" lists the group "voice", which the book doesn't have`
+}
+
+test "an unused group is accepted" {
+  expect complaint([rule("a")], [Group { name: "voice" }]) is none
 }

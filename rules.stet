@@ -33,6 +33,7 @@ pub data Rule is Json {
   cooldown: Span = 0s,
   remember: List<Change> = [],
   follow_up: FollowUp? = none,  // For the responses that have none of their own.
+  groups: List<Text> = [],
 }
 
 internal fn Rule.applies(self, facts: Known) -> Bool {
