@@ -1,6 +1,6 @@
 // Rules and their groups, checked for mistakes, and indexed by occasion and by response.
 
-import json
+import json { Json }
 import ./groups { Group }
 import ./rules { FollowUp, Response, Rule }
 
@@ -166,10 +166,19 @@ fn group_by_response(rules: [Frozen<Rule>]) -> Index {
   index
 }
 
-// Reads a JSON list of rules. An unknown field is an error, since skipping a misspelled "once" or
-// "required" would silently change what a rule means.
+// Reads a JSON list of rules, or an object with "groups" and "rules". An unknown field is an error,
+// since skipping a misspelled "once" or "required" would silently change what a rule means.
 pub fn Rulebook.from_json(source: [u8]) -> Rulebook fails json.Error | InvalidRule {
-  Rulebook.new(json.decode_strict<List<Rule>>(source))
+  if not is_json_object(source) { return Rulebook.new(json.decode_strict<List<Rule>>(source)) }
+  written = json.decode_strict<WrittenBook>(source)
+  Rulebook.new(written.rules, written.groups)
+}
+
+data WrittenBook is Json { groups: List<Group> = [], rules: List<Rule> }
+
+// The JSON reader skips a byte-order mark, so this does too.
+fn is_json_object(source: [u8]) -> Bool {
+  (source.strip_prefix("\u{feff}") else source).trim_start().starts_with("\{")
 }
 
 // Returns the rules for an occasion, in the order that they were given.
