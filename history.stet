@@ -1,6 +1,7 @@
 // What has been said, and so what may be said next.
 
 import json { Json }
+import ./groups { max_count }
 import ./rules { Response, Rule, Span }
 
 // Confirmations are numbered from 1, and 0 stands for the time before the first.
@@ -20,10 +21,15 @@ pub type History {
   // By rule, the start of the latest round that another rule began, with a response that they
   // share. Older saves don't have this.
   shared_starts: Map<Text, Turn> = Map(),
+
+  // By group, the times of its latest confirmations, in the order of confirming. That's as many as
+  // any limit can ask for, since the group's own may be edited. Older saves don't have this.
+  groups: Map<Text, List<Moment>> = Map(),
 }
   claim every _, use in @responses { 1 <= use.turn <= @turn }
   claim every _, use in @rules { 1 <= use.round_start <= use.turn <= @turn }
   claim every _, start in @shared_starts { 1 <= start <= @turn }
+  claim every _, uses in @groups { 1 <= uses.size <= max_count }
 
 pub History is Json
 
@@ -36,6 +42,10 @@ pub fn History.has_spoken(self, rule_name: Str) -> Bool { @rules.has(rule_name) 
 pub fn History.last_said(self, response_id: Str) -> Moment? { @responses.get(response_id)?.at }
 
 pub fn History.last_spoken(self, rule_name: Str) -> Moment? { @rules.get(rule_name)?.at }
+
+internal fn History.group_uses(self, group_name: Str) -> [Moment] {
+  @groups.get(group_name) else []
+}
 
 internal fn History.has_spoken_since(self, rule: Rule, turn: Turn) -> Bool {
   @rules.get(rule.name) is some(use) and use.turn > turn
@@ -144,6 +154,11 @@ internal fn History.record(
 
   @rules[rule.name] = RuleUse { turn, at: now, round_start }
   @responses[response.id] = ResponseUse { turn, at: now }
+  for name in rule.groups {
+    edit uses = @groups.get_or_insert(name, [])
+    if uses.size == max_count { _ = uses.remove(0) }
+    uses.push(now)
+  }
 }
 
 // This history is `before` with one more use, and nothing forgotten.

@@ -136,8 +136,15 @@ pub fn Picker.cancel_follow_up(edit self, occasion: Str) -> ignorable Bool {
   @memory.drop_follow_up(occasion)
 }
 
-// Records that the proposal's best response was given at `now`. That starts its cooldowns, changes
-// the remembered facts and queues its follow-up.
+// When the group opens if nothing more is confirmed, which is `now` if it's open. Returns none if
+// the book has no such group.
+pub fn Picker.group_opens_at(self, group_name: Str, now: Moment) -> Moment? {
+  group = try @book.group(group_name)
+  now + group.wait(@memory.history.group_uses(group_name), now)
+}
+
+// Records that the proposal's best response was given at `now`. That starts its cooldowns, counts
+// in its rule's groups, changes the remembered facts and queues its follow-up.
 //
 // A proposal is stale if its rule has spoken since it was made (so it can't be confirmed twice), if
 // its response may no longer be said, or if the follow-up that it answers is no longer due. It's

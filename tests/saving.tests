@@ -1,6 +1,6 @@
 import json { Json }
 import remarks {
-  Facts, FollowUp, InvalidRule, Memory, Picker, Response, Rule, Rulebook, Span, Value,
+  Facts, FollowUp, Group, InvalidRule, Memory, Picker, Response, Rule, Rulebook, Span, Value,
 }
 
 const rules_json = """
@@ -161,7 +161,8 @@ fn member_paths(node: json.Node, prefix: Str = "") -> List<Text> {
 
 // This takes its fields from a new save, so it also covers one that's added later with a default.
 test "only the losses that README.md lists go unnoticed" {
-  book = Rulebook.from_json(rules_json.replace(`"delay": 1.5`, `"delay": 1.5, "patience": 9`))
+  rules = rules_json.replace(`"delay": 1.5}`, `"delay": 1.5, "patience": 9}, "groups": ["voice"]`)
+  book = Rulebook.from_json(`{"groups": [{"name": "voice"}], "rules": ` + rules + "}")
   var picker = Picker.new(book)
   proposal =
     picker.propose("enter", morning(), Moment.epoch(), 0) else panic("the greeting applies")
@@ -186,6 +187,8 @@ test "only the losses that README.md lists go unnoticed" {
     "history.responses.welcome",
     "history.rules.greet",
     "history.shared_starts",
+    "history.groups",
+    "history.groups.voice",
     "follow_ups.0.follow_up.patience",
   ]
 
@@ -215,13 +218,31 @@ test "a round that another rule began is saved, and can't begin at an impossible
   expect Memory.from_json(damaged) fails json.Error { .. }
 }
 
+test "a saved group has from 1 to 100 times" {
+  (count, is_read) = each((0, false), (1, true), (100, true), (101, false))
+  times = List.filled_by(count, _ => Moment.epoch())
+  saved = Memory.new()
+    .to_json()
+    .replace(`"turn":0`, `"turn":200`)
+    .replace(`"groups":{}`, "\"groups\":\{\"voice\":{json.encode(times)}}")
+  expect (json.try_decode<Memory>(saved) is not none) == is_read
+}
+
 test "any name and any fact read back as they were" (name: Text, any_value: Value) {
   value =
     each(any_value, :number(Int.max_value()), :number(Int.min_value()), :text("1"), :text("true"))
   pool: List<Response> = [Response { id: name, text: "" }]
   follow_up = FollowUp { occasion: name }
-  rule = Rule { name, occasion: name, pool, remember: [:set(name, value)], follow_up }
-  var picker = Picker.new(Rulebook.new([rule]))
+  rule = Rule {
+    name,
+    occasion: name,
+    pool,
+    remember: [:set(name, value)],
+    follow_up,
+    groups: [name],
+  }
+
+  var picker = Picker.new(Rulebook.new([rule], [Group { name }]))
   proposal = picker.propose(name, Facts(), Moment.epoch(), 0) else panic("it always applies")
   picker.confirm(proposal, Moment.epoch())
   expect restarted(picker).memory == picker.memory
