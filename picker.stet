@@ -151,7 +151,7 @@ pub fn Picker.group_opens_at(self, group_name: Str, now: Moment) -> Moment? {
 // also stale if it was made at a later turn than this memory has reached, as when an earlier save
 // has been loaded since, or if its rule has been edited or has left the book. And it's stale if its
 // rule's required conditions don't hold, on the current facts that it was proposed with and on
-// what's remembered now.
+// what's remembered now, or while a closed group holds its rule back.
 pub fn Picker.confirm(edit self, proposal: Proposal, now: Moment) fails Refusal {
   claim if fails { identical(self, old self) }
 
@@ -238,6 +238,7 @@ pub fn Picker.confirm(edit self, proposal: Proposal, now: Moment) fails Refusal 
   if proposal.made_after > @memory.history.turn { fail :stale }
   if @memory.history.has_spoken_since(rule, proposal.made_after) { fail :stale }
   if not proposal.still_applies(@memory.facts) { fail :stale }
+  if @is_held_back(rule, now) { fail :stale }
   if not @memory.history.sayable(rule, now).has(response) { fail :stale }
   if proposal.answers is some(pending) {
     if not @memory.follow_ups.has(pending) or not pending.is_due(now) { fail :stale }
@@ -251,6 +252,14 @@ pub fn Picker.confirm(edit self, proposal: Proposal, now: Moment) fails Refusal 
 }
 
 fn Picker.known(self, facts: Facts) -> Known { Known { current: facts, remembered: @memory.facts } }
+
+fn Picker.is_held_back(self, rule: Rule, now: Moment) -> Bool {
+  claim result == not @keeps_pace(rule, now)
+
+  rule.groups.any(name => {
+    @book.group(name) is some(group) and group.wait(@memory.history.group_uses(name), now) > 0s
+  })
+}
 
 // Returns a candidate for each of the rules that can answer.
 fn Picker.candidates(
@@ -276,6 +285,7 @@ fn Picker.candidates(
   for rule in rules {
     if not rule.applies(@known(facts)) { continue }
     if rule.impossible_change(@memory.facts) is not none { continue }
+    if @is_held_back(rule, now) { continue }
     response = rng.choice(@memory.history.choices(rule, now)) else continue
     found.push(Candidate { rule, fit: rule.fit(@known(facts)), response })
   }
@@ -304,6 +314,7 @@ spec fn Picker.is_stale(self, proposal: Proposal, now: Moment) -> Bool {
     or proposal.made_after > @memory.history.turn
     or @is_overtaken(proposal)
     or not proposal.still_applies(@memory.facts)
+    or not @keeps_pace(best.rule.value, now)
     or not best.rule.pool.has(best.response)
     or not @memory.history.may_say(best.rule.value, best.response, now)
     or (proposal.answers is some(pending)
@@ -315,18 +326,26 @@ internal spec fn Picker.is_overtaken(self, proposal: Proposal) -> Bool {
   @memory.history.has_spoken_since(proposal.best.rule.value, proposal.made_after)
 }
 
+internal spec fn Picker.keeps_pace(self, rule: Rule, now: Moment) -> Bool {
+  every name in rule.groups {
+    if @book.group(name) is some(group) { group.is_open(@memory.history.group_uses(name), now) }
+  }
+}
+
 internal spec fn Picker.can_answer(self, rule: Frozen<Rule>, facts: Facts, now: Moment) -> Bool {
   rule.applies(@known(facts))
     and rule.can_remember(@memory.facts)
+    and @keeps_pace(rule.value, now)
     and @memory.history.is_available(rule.value, now)
 }
 
-// The candidate's rule applies, can make its changes, has the fit that's shown, and may give this
-// response. That isn't the one that was said last, unless no other is available.
+// The candidate's rule applies, can make its changes, keeps pace, has the fit that's shown, and may
+// give this response. That isn't the one that was said last, unless no other is available.
 internal spec fn Picker.is_sound(self, candidate: Candidate, facts: Facts, now: Moment) -> Bool {
   rule = candidate.rule.value
   rule.applies(@known(facts))
     and rule.can_remember(@memory.facts)
+    and @keeps_pace(rule, now)
     and candidate.fit == rule.fit(@known(facts))
     and rule.pool.has(candidate.response)
     and @memory.history.may_say(rule, candidate.response, now)

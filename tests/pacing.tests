@@ -2,7 +2,7 @@
 
 import json
 import remarks {
-  Facts, Group, InvalidRule, Limit, Memory, Picker, Proposal, Response, Rule, Rulebook,
+  Facts, FollowUp, Group, InvalidRule, Limit, Memory, Picker, Proposal, Response, Rule, Rulebook,
 }
 
 const voice = Group { name: "voice", gap: 5s }
@@ -31,6 +31,12 @@ fn offer(picker: Picker, occasion: Str, after: Duration) -> Proposal {
 // Proposes and confirms at each of the times.
 fn say(edit picker: Picker, occasion: Str, times: [Duration]) {
   for after in times { picker.confirm(offer(picker, occasion, after), at(after)) }
+}
+
+// The names of the winner and the runners-up.
+fn ranking(picker: Picker, occasion: Str, after: Duration) -> List<Text> {
+  proposal = picker.propose(occasion, Facts(), at(after), 0) else return []
+  ([proposal.best] + proposal.runners_up).map(candidate => candidate.rule.name)
 }
 
 fn opens(picker: Picker, group: Str, asked: Duration) -> Duration? {
@@ -140,6 +146,7 @@ test "a group waits for a clock that went back, unless it has no gap and no limi
   var picker = Picker.new(book_with(groups: [voice, group]))
   say(edit picker, "tip", [100s])
   expect opens(picker, "tips", 50s) == opening
+  expect ranking(picker, "tip", 50s).is_empty() == (opening > 50s)
 }
 
 test "a confirmation counts in the groups of its own rule, and not of one that shares its response" {
@@ -181,4 +188,101 @@ test "a save stops growing, and still has enough for the largest limit" {
 
   largest = Group { ..tips, limit: Limit { count: 100, window: 1000s } }
   expect opens(reloaded(picker, book_with(groups: [voice, largest])), "tips", 499s) == 1400s
+}
+
+test "a gap silences the whole group until the instant that it ends" {
+  var picker = Picker.new(book_with())
+  say(edit picker, "hit", [0s])
+  expect ranking(picker, "kill", each(0s, 4.999s, 5s - 1us)).is_empty()
+  expect ranking(picker, "kill", 5s) == ["nice"]
+}
+
+test "a rule that fits worse fills in for a closed group, which has no runner-up either" {
+  nice = Rule { ..rule("nice", "kill", ["voice"]), required: [:absent("shame")] }
+  rules = [rule("ouch", "hit", ["voice"]), nice, rule("beep", "kill", [])]
+  var picker = Picker.new(Rulebook.new(rules, [voice]))
+  say(edit picker, "hit", [0s])
+  expect ranking(picker, "kill", 4.999s) == ["beep"]
+  expect ranking(picker, "kill", 5s) == ["nice", "beep"]
+}
+
+test "a group at its limit is silent until the instant that the window has room" {
+  var picker = Picker.new(book_with())
+  say(edit picker, "tip", [0s, 10s, 20s])
+  expect ranking(picker, "tip", each(20s, 59.999s, 60s - 1us)).is_empty()
+  expect ranking(picker, "tip", 60s) == ["tip"]
+}
+
+test "a rule in two groups waits for both, and counts in both" {
+  groups: List<Text> = each(["voice", "tips"], ["tips", "voice"])
+  var picker = Picker.new(book_with([rule("spoken tip", "ask", groups)]))
+  say(edit picker, "tip", [0s, 10s, 20s])
+  expect ranking(picker, "ask", 57s).is_empty()
+  say(edit picker, "hit", [58s])
+  expect ranking(picker, "ask", 62s).is_empty()
+  say(edit picker, "ask", [63s])
+  expect opens(picker, "voice", 63s) == 68s and opens(picker, "tips", 63s) == 70s
+}
+
+test "a proposal is stale while its group is closed, and no longer" {
+  var picker = Picker.new(book_with())
+  nice = offer(picker, "kill", 0s)
+  say(edit picker, "hit", [0s])
+  before = picker.memory
+  expect picker.confirm(nice, at(0s)) fails :stale
+  expect picker.memory == before
+  picker.confirm(nice, at(5s))
+  expect opens(picker, "voice", 5s) == 10s
+}
+
+test "an edit to a group makes a proposal stale only by closing it" {
+  var picker = Picker.new(book_with())
+  say(edit picker, "hit", [0s])
+  nice = offer(picker, "kill", 6s)
+  picker = Picker.new(book_with(groups: [Group { ..voice, gap: 7s }, tips]), picker.memory)
+  expect picker.confirm(nice, at(6s)) fails :stale
+  picker = Picker.new(book_with(groups: [Group { ..voice, gap: 6s }, tips]), picker.memory)
+  picker.confirm(nice, at(6s))
+}
+
+// "ouch" has been confirmed at 0, and has queued "reply" with a delay of 2.
+fn awaiting_reply(patience: Duration, reply: Rule = rule("reply", "reply", ["voice"])) -> Picker {
+  follow_up = FollowUp { occasion: "reply", delay: 2s, patience }
+  rules = [Rule { ..rule("ouch", "hit", ["voice"]), follow_up }, reply]
+  var picker = Picker.new(Rulebook.new(rules, [voice]))
+  say(edit picker, "hit", [0s])
+  picker
+}
+
+fn seconds_with_a_reply(picker: Picker) -> List<Int> {
+  List
+    .filled_by(10, n => n)
+    .filter(n => { picker.propose_follow_up(Facts(), at(n * 1s), 0) is not none })
+}
+
+test "a follow-up waits for its group, and its patience keeps running" {
+  expect seconds_with_a_reply(awaiting_reply(patience: 3s)) == [5]
+  expect seconds_with_a_reply(awaiting_reply(patience: 2s)).is_empty()
+}
+
+test "in a save from before groups, every group is open" {
+  saved = """
+    \{"facts": \{}, "follow_ups": [],
+     "history": \{"turn": 1, "shared_starts": \{},
+       "responses": \{"ouch": \{"turn": 1, "at": "1970-01-01T00:00:00.000Z"}},
+       "rules": \{"ouch": \{"turn": 1, "at": "1970-01-01T00:00:00.000Z", "round_start": 1}}}}
+    """
+  expect ranking(Picker.new(book_with(), Memory.from_json(saved)), "kill", 1s) == ["nice"]
+}
+
+test "a group that would open after the end of time stays closed" {
+  forever = Duration.from_seconds(Int.max_value())
+  group = each(
+    Group { ..voice, gap: forever },
+    Group { ..voice, limit: Limit { count: 1, window: forever } },
+  )
+  var picker = Picker.new(book_with(groups: [group, tips]))
+  say(edit picker, "hit", [0s])
+  expect ranking(picker, "kill", each(-forever, forever)).is_empty()
+  expect picker.group_opens_at("voice", at(each(-forever, 0s))) == at(forever)
 }
