@@ -256,7 +256,7 @@ fn Picker.known(self, facts: Facts) -> Known { Known { current: facts, remembere
 fn Picker.is_held_back(self, rule: Rule, now: Moment) -> Bool {
   claim result == not @keeps_pace(rule, now)
 
-  rule.groups.any(name => {
+  not rule.urgent and rule.groups.any(name => {
     @book.group(name) is some(group) and group.wait(@memory.history.group_uses(name), now) > 0s
   })
 }
@@ -327,7 +327,7 @@ internal spec fn Picker.is_overtaken(self, proposal: Proposal) -> Bool {
 }
 
 internal spec fn Picker.keeps_pace(self, rule: Rule, now: Moment) -> Bool {
-  every name in rule.groups {
+  rule.urgent or every name in rule.groups {
     if @book.group(name) is some(group) { group.is_open(@memory.history.group_uses(name), now) }
   }
 }

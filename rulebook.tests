@@ -119,6 +119,7 @@ test "a rule lists only groups of the book, and each once" {
     == `the rule "a" lists the group "voice", which the book doesn't have`
 }
 
-test "an unused group is accepted" {
+test "an unused group is accepted, and so is an urgent rule with no groups" {
+  expect complaint([Rule { ..rule("a"), urgent: true }]) is none
   expect complaint([rule("a")], [Group { name: "voice" }]) is none
 }

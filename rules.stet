@@ -34,6 +34,7 @@ pub data Rule is Json {
   remember: List<Change> = [],
   follow_up: FollowUp? = none,  // For the responses that have none of their own.
   groups: List<Text> = [],
+  urgent: Bool = false,  // Closed groups don't hold it back, but it still counts in them.
 }
 
 internal fn Rule.applies(self, facts: Known) -> Bool {

@@ -286,3 +286,49 @@ test "a group that would open after the end of time stays closed" {
   expect ranking(picker, "kill", each(-forever, forever)).is_empty()
   expect picker.group_opens_at("voice", at(each(-forever, 0s))) == at(forever)
 }
+
+fn urgent(name: Str, occasion: Str, group: Str) -> Rule {
+  Rule { ..rule(name, occasion, [group]), urgent: true }
+}
+
+test "an urgent rule speaks within a gap and starts it again, but keeps its own cooldown" {
+  var picker =
+    Picker.new(book_with([Rule { ..urgent("grenade", "danger", "voice"), cooldown: 30s }]))
+  say(edit picker, "hit", [0s])
+  say(edit picker, "danger", [1s])
+  expect opens(picker, "voice", 1s) == 6s
+  expect ranking(picker, "danger", 2s).is_empty()
+}
+
+test "an urgent rule speaks beyond a limit, and counts toward it" {
+  var picker = Picker.new(book_with([urgent("warning", "danger", "tips")]))
+  say(edit picker, "tip", [0s, 10s, 20s])
+  say(edit picker, "danger", [30s])
+  expect opens(picker, "tips", 30s) == 70s
+}
+
+test "urgency adds nothing to fit" {
+  particular = Rule { ..rule("burn", "hit", []), required: [:absent("water")] }
+  picker = Picker.new(Rulebook.new([urgent("ouch", "hit", "voice"), particular], [voice]))
+  expect ranking(picker, "hit", 0s) == ["burn", "ouch"]
+  expect offer(picker, "hit", 0s).runners_up[0].fit == 0
+}
+
+test "an urgent answer to a follow-up doesn't wait for its group" {
+  picker = awaiting_reply(patience: 2s, reply: urgent("reply", "reply", "voice"))
+  expect seconds_with_a_reply(picker) == [2, 3, 4]
+}
+
+test "a rule in JSON can be urgent" {
+  source = book_json.replace(`["voice"]`, `["voice"], "urgent": true`)
+  var picker = Picker.new(Rulebook.from_json(source))
+  say(edit picker, "hit", [0s, 1s])
+  expect opens(picker, "voice", 1s) == 6s
+}
+
+test "the latest confirmation is the last to be made, even if the clock had gone back" {
+  var picker = Picker.new(book_with([urgent("grenade", "danger", "voice")]))
+  say(edit picker, "hit", [100s])
+  say(edit picker, "danger", [10s])
+  expect opens(picker, "voice", 10s) == 15s
+}
