@@ -1,18 +1,19 @@
 // Runs random rules through long sessions, beside a slow model that calls none of the package's
 // logic. Proposals are confirmed at once, late, twice or never. Along the way, follow-ups are
-// canceled, the rules are edited, and earlier saves are loaded.
+// canceled, the rules and groups are edited, and earlier saves are loaded.
 
 import random { Rng }
 import remarks {
-  Change, Condition, Facts, FollowUp, Memory, Picker, Preference, Proposal, Refusal, Response, Rule,
-  Rulebook, Value,
+  Change, Condition, Facts, FollowUp, Group, Limit, Memory, Picker, Preference, Proposal, Refusal,
+  Response, Rule, Rulebook, Value,
 }
 
-data Said { rule: Text, response: Text, at: Moment }
+data Said { rule: Text, response: Text, groups: List<Text>, at: Moment }
 data Waiting { serial: Int, queued_at: Moment, occasion: Text, from: Moment, until: Moment? }
 
 type Model {
   rules: List<Rule>,
+  groups: List<Group> = [],
   log: List<Said> = [],
   dealt: Map<Text, List<Text>> = Map(),  // By rule, the responses said since its pool was refilled.
   remembered: Facts = Map(),
@@ -45,6 +46,24 @@ fn Model.undealt(self, rule: Rule) -> List<Response> {
 
 fn Said.blocks(self, once: Bool, cooldown: Duration, now: Moment) -> Bool {
   once or (cooldown != 0s and now < @at + cooldown)
+}
+
+// A group is closed before each of these times.
+fn Model.closed_until(self, group: Group) -> List<Moment> {
+  if group.gap == 0s and group.limit is none { return [] }
+  latest_first = @log.filter(said => said.groups.has(group.name)).reversed()
+  var ends = List<Moment>()
+  if latest_first.first() is some(said) { ends.push(said.at + group.gap) }
+  if group.limit is some(limit) and latest_first.get(limit.count - 1) is some(said) {
+    ends.push(said.at + limit.window)
+  }
+
+  ends
+}
+
+fn Model.is_hushed(self, rule: Rule, now: Moment) -> Bool {
+  closed = @groups.filter(group => @closed_until(group).any(end => now < end))
+  closed.any(group => rule.groups.has(group.name)) and not rule.urgent
 }
 
 fn Model.allows(self, rule: Rule, response: Response, now: Moment) -> Bool {
@@ -87,7 +106,7 @@ fn Model.fits(self, occasion: Str, facts: Facts, now: Moment) -> Map<Text, i128>
   for rule in @rules {
     if rule.occasion != occasion or rule.required.any(each => not @holds(each, facts)) { continue }
     if not rule.pool.any(response => @allows(rule, response, now)) { continue }
-    if @stuck_counter(rule) is not none { continue }
+    if @stuck_counter(rule) is not none or @is_hushed(rule, now) { continue }
     met = rule.optional.filter(each => @holds(each.when, facts))
     fits[rule.name] = rule.required.size + met.sum(each => Int(each.weight))
   }
@@ -108,6 +127,7 @@ fn Model.refusal(self, offer: Offer, now: Moment) -> Refusal? {
   if @log[offer.log_size..].any(said => said.rule == rule.name) { return :stale }
   if rule.required.any(each => not @holds(each, offer.facts)) { return :stale }
   if not @allows(rule, offer.proposal.best.response, now) { return :stale }
+  if @is_hushed(rule, now) { return :stale }
   if offer.answers is some(answered) and not @due(now).has(answered) { return :stale }
   :cannot_add(try @stuck_counter(rule))
 }
@@ -120,7 +140,7 @@ fn Model.confirm(edit self, offer: Offer, now: Moment) {
   }
 
   for name in @dealt.keys() { @dealt[name].push(response.id) }
-  @log.push(Said { rule: rule.name, response: response.id, at: now })
+  @log.push(Said { rule: rule.name, response: response.id, groups: rule.groups, at: now })
 
   for change in rule.remember {
     match change {
@@ -273,6 +293,31 @@ fn edit_rules(edit rules: List<Rule>, edit rng: Rng) {
   }
 }
 
+fn some_group(edit rng: Rng, n: Int) -> Group {
+  var group = Group { name: "group {n}", gap: some_span(edit rng) }
+  if rng.chance(0.6) {
+    group.limit = Limit { count: 1 + rng.below(4), window: (1 + rng.below(12)) * 1s }
+  }
+
+  group
+}
+
+// Edits one group, or draws them all afresh, so that some leave the book and come back.
+fn Model.edit_groups(edit self, edit rng: Rng) {
+  if not @groups.is_empty() and rng.chance(0.6) {
+    at = rng.below(@groups.size)
+    @groups[at] = some_group(edit rng, at)
+    return
+  }
+
+  @groups = List.filled_by(1 + rng.below(3), n => some_group(edit rng, n))
+  names = @groups.map(group => group.name)
+  for edit rule in @rules {
+    rule.groups = rng.sample(names, rng.below(names.size + 1))
+    rule.urgent = rng.chance(0.2)
+  }
+}
+
 // Makes a proposal for an occasion or a follow-up, and checks it against the model.
 fn checked_offer(picker: Picker, model: Model, now: Moment, edit rng: Rng) -> Offer? {
   facts = some_facts(edit rng)
@@ -299,13 +344,23 @@ fn expect_same_memory(picker: Picker, model: Model) {
     == model.waiting.map(each => (each.occasion, each.from))
 }
 
+fn expect_same_openings(picker: Picker, model: Model, now: Moment) {
+  for name in ["group 0", "group 1", "group 2"] {
+    group = model.groups.first_where(group => group.name == name)
+    expected = group.map(found => max(now, model.closed_until(found).max() else now))
+    expect picker.group_opens_at(name, now) == expected
+  }
+}
+
 test "a picker agrees with the model" (seed: Int) {
   // Some sessions are left alone, so that their pools go through many rounds.
   disruption = each(0.0, 0.06)
+  has_groups = each(false, true)
 
   var rng = random.new(seed), now = Moment.epoch(), offers = List<Offer>()
   var model = Model { rules: some_rules(edit rng) }
-  var picker = Picker.new(Rulebook.new(model.rules))
+  if has_groups { model.edit_groups(edit rng) }
+  var picker = Picker.new(Rulebook.new(model.rules, model.groups))
   var saved_model = copy model, saved = picker.memory.to_json()
   for _ in 0..120 {
     now += (rng.below(4) - 1) * 1s  // Sometimes the clock goes back.
@@ -317,11 +372,16 @@ test "a picker agrees with the model" (seed: Int) {
 
     if rng.chance(disruption) {
       edit_rules(edit model.rules, edit rng)
-      picker = Picker.new(Rulebook.new(model.rules), picker.memory)
+      picker = Picker.new(Rulebook.new(model.rules, model.groups), picker.memory)
+    }
+
+    if has_groups and rng.chance(disruption * 2.0) {
+      model.edit_groups(edit rng)
+      picker = Picker.new(Rulebook.new(model.rules, model.groups), picker.memory)
     }
 
     if rng.chance(disruption / 3.0) {
-      model = Model { ..saved_model, rules: model.rules }
+      model = Model { ..saved_model, rules: model.rules, groups: model.groups }
       picker = Picker.new(picker.book, Memory.from_json(saved))
     }
 
@@ -347,5 +407,6 @@ test "a picker agrees with the model" (seed: Int) {
     }
 
     expect_same_memory(picker, model)
+    expect_same_openings(picker, model, now)
   }
 }
