@@ -1,6 +1,6 @@
 // Runs rulebooks far larger than a game's, and prints how long each takes.
 
-import remarks { Facts, Memory, Picker, Response, Rule, Rulebook }
+import remarks { Facts, Group, Limit, Memory, Picker, Response, Rule, Rulebook }
 
 fn numbered_rule(n: Int, occasions: Int, pool_size: Int) -> Rule {
   Rule {
@@ -13,9 +13,16 @@ fn numbered_rule(n: Int, occasions: Int, pool_size: Int) -> Rule {
 }
 
 // Speaks as many times as there are turns, and panics unless each response is a new one.
-fn run(title: Str, rules: [Rule], occasions: Int, turns: Int, facts: Facts = Facts()) {
+fn run(
+  title: Str,
+  rules: [Rule],
+  occasions: Int,
+  turns: Int,
+  facts: Facts = Facts(),
+  groups: [Group] = [],
+) {
   started = Clock.monotonic()
-  var picker = Picker.new(Rulebook.new(rules)), said = Set<Text>()
+  var picker = Picker.new(Rulebook.new(rules, groups)), said = Set<Text>()
   loaded = Clock.monotonic()
   now = Moment.epoch()
   for turn in 0..turns {
@@ -48,4 +55,19 @@ fn main() {
   pool = numbered_rule(0, 1, 100).pool
   sharing = List.filled_by(2000, n => Rule { ..numbered_rule(n, 100, 0), pool })
   run("2,000 rules that share a pool of 100", sharing, occasions: 100, turns: 100)
+
+  // The clock stands still, so these fill up, but none closes before its last turn.
+  groups = List.filled_by(1000, n => {
+    Group { name: "group {n}", limit: Limit { count: 100, window: 1h } }
+  })
+
+  grouped = List.filled_by(many.size, n => Rule { ..many[n], groups: ["group {n % 1000}"] })
+  run("100,000 rules in 1,000 groups", grouped, 1000, turns: 10_000, groups: groups)
+
+  alone = List.filled_by(1000, n => Rule { ..sparse[n], groups: ["group {n}"] })
+  run("One rule an occasion, in 1,000 groups", alone, 1000, 4000, current, groups)
+
+  names = groups.map(group => group.name)
+  warning = Rule { ..numbered_rule(0, 1, 200), groups: names, urgent: true }
+  run("An urgent rule in all 1,000 groups", [warning], 1, turns: 200, groups: groups)
 }
