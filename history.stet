@@ -132,9 +132,11 @@ internal fn History.record(
   now: Moment,
 ) {
   require @turn < Int.max_value()
+  proved require rule.groups.all_distinct(name => name)
 
   claim @adds_use(old self, rule, response, now)
   claim @begins_shared_rounds(old self, rule, sharers)
+  claim @counts_in_groups(old self, rule.groups, now)
 
   turn = @turn + 1
   round_start = if @is_used_up(rule) { turn } else { @round_start(rule) }
@@ -154,10 +156,26 @@ internal fn History.record(
 
   @rules[rule.name] = RuleUse { turn, at: now, round_start }
   @responses[response.id] = ResponseUse { turn, at: now }
-  for name in rule.groups {
+  for at, name in rule.groups {
+    invariant @counts_in_groups(old self, rule.groups[..at], now)
+
     edit uses = @groups.get_or_insert(name, [])
     if uses.size == max_count { _ = uses.remove(0) }
     uses.push(now)
+  }
+}
+
+// Each of these groups has one more use, and keeps its latest 100. The others are as they were.
+internal spec fn History.counts_in_groups(
+  self,
+  before: History,
+  names: [Text],
+  now: Moment,
+) -> Bool {
+  every name: Text {
+    earlier = before.group_uses(name)
+    @group_uses(name)
+      == if names.has(name) { earlier[max(0, earlier.size - 99)..] + [now] } else { earlier }
   }
 }
 

@@ -43,10 +43,12 @@ internal fn Memory.record(
 ) {
   require @history.turn < Int.max_value()
   proved require rule.remember.all_distinct(change => change.target())
+  proved require rule.groups.all_distinct(name => name)
   proved require rule.can_remember(@facts)
 
   claim @history.adds_use(old @history, rule, response, now)
   claim @history.begins_shared_rounds(old @history, rule, sharers)
+  claim @history.counts_in_groups(old @history, rule.groups, now)
   claim are_made(rule.remember, old @facts, @facts)
 
   spec live = (old @follow_ups).filter(pending => not pending.has_lapsed(now))

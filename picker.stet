@@ -139,6 +139,22 @@ pub fn Picker.cancel_follow_up(edit self, occasion: Str) -> ignorable Bool {
 // When the group opens if nothing more is confirmed, which is `now` if it's open. Returns none if
 // the book has no such group.
 pub fn Picker.group_opens_at(self, group_name: Str, now: Moment) -> Moment? {
+  claim (result is none) == (@book.group(group_name) is none)
+
+  // It's closed until then, and open from then on, unless that's the end of time.
+  claim if result is some(opening) and @book.group(group_name) is some(group) {
+    uses = @memory.history.group_uses(group_name)
+    opening >= now and every later: Moment {
+      if now <= later < opening {
+        not group.is_open(uses, later)
+      } else if later >= opening {
+        group.is_open(uses, later) or opening.micros() == 1 << 59
+      } else {
+        true
+      }
+    }
+  }
+
   group = try @book.group(group_name)
   now + group.wait(@memory.history.group_uses(group_name), now)
 }
@@ -196,6 +212,10 @@ pub fn Picker.confirm(edit self, proposal: Proposal, now: Moment) fails Refusal 
       proposal.best.rule.value,
       @book.rules_listing(proposal.best.response.id),
     )
+  }
+
+  claim if succeeds {
+    @memory.history.counts_in_groups(old @memory.history, proposal.best.rule.groups, now)
   }
 
   claim if succeeds {

@@ -78,6 +78,11 @@ pub type Rulebook { by_occasion: Frozen<Index>, by_response: Frozen<Index>, grou
     }
   }
 
+  // Each group that a rule lists is in the book.
+  claim every _, rules in @by_occasion.value {
+    every rule in rules { lists_known_groups_once(rule.value, @groups.value) }
+  }
+
 // Fails at the first group that has a mistake, or else at the first rule.
 pub fn Rulebook.new(rules: [Rule], groups: [Group] = []) -> Rulebook fails InvalidRule {
   claim succeeds == (is_valid(rules) and has_valid_groups(rules, groups))
@@ -119,8 +124,18 @@ pub fn Rulebook.new(rules: [Rule], groups: [Group] = []) -> Rulebook fails Inval
 }
 
 fn index_groups(groups: [Group]) -> Groups fails InvalidRule {
+  claim succeeds == groups.all_distinct(group => group.name)
+  claim if succeeds {
+    (every group in groups { result.get(group.name) == group })
+      and every name, group in result { group.name == name and groups.has(group) }
+  }
+
   var index = Groups()
-  for group in groups {
+  for at, group in groups {
+    invariant groups[..at].all_distinct(each => each.name)
+    invariant every done in groups[..at] { index.get(done.name) == done }
+    invariant every name, done in index { done.name == name and groups[..at].has(done) }
+
     if index.has(group.name) {
       fail InvalidRule { rule: "", mistake: :duplicate_group_name(group.name) }
     }
@@ -307,6 +322,7 @@ fn check(rules: [Rule], groups: Groups) fails InvalidRule {
     invariant rules[..at].all_distinct(each => each.name)
     invariant every done in rules[..at] { is_well_formed(done) and checker.suits_the_book(done) }
     invariant every done in rules[..at] { has_satisfiable_conditions(done) }
+    invariant every done in rules[..at] { lists_known_groups_once(done, groups) }
 
     if (checker.find_mistake(rule) else find_group_mistake(rule, groups)) is some(mistake) {
       fail InvalidRule { rule: rule.name, mistake }
@@ -319,8 +335,13 @@ spec fn lists_known_groups_once(rule: Rule, groups: Groups) -> Bool {
 }
 
 fn find_group_mistake(rule: Rule, groups: Groups) -> Mistake? {
+  claim (result is none) == lists_known_groups_once(rule, groups)
+
   var listed = Set<Text>()
-  for name in rule.groups {
+  for at, name in rule.groups {
+    invariant every each: Text { listed.has(each) == rule.groups[..at].has(each) }
+    invariant rule.groups[..at].all_distinct(each => each)
+
     if not groups.has(name) { return :unknown_group(name) }
     if not listed.add(name) { return :duplicate_group(name) }
   }
