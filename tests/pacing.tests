@@ -2,7 +2,8 @@
 
 import json
 import remarks {
-  Facts, FollowUp, Group, InvalidRule, Limit, Memory, Picker, Proposal, Response, Rule, Rulebook,
+  Count, Facts, FollowUp, Group, InvalidRule, Limit, Memory, Picker, Proposal, Response, Rule,
+  Rulebook, Span, Window,
 }
 
 const voice = Group { name: "voice", gap: 5s }
@@ -95,6 +96,12 @@ test "the ends of each range are accepted" {
   )
 
   expect Rulebook.from_json(book_json.replace(usual, extreme)).rules_for("tip").size == 1
+}
+
+test "in code, the types have the same ranges" {
+  expect Count.of(each(0, 101)) is none and Count.of(each(1, 100)) is not none
+  expect Window.of(each(0s, -1us)) is none and Window.of(1us) is not none
+  expect Span.of(-1us) is none and Span.of(0s) is not none
 }
 
 test "the names of groups in JSON are checked like any others" {

@@ -228,6 +228,19 @@ test "a saved group has from 1 to 100 times" {
   expect (json.try_decode<Memory>(saved) is not none) == is_read
 }
 
+test "the loss of one of a group's times goes unnoticed, as README.md says" {
+  rule = Rule { name: "a", occasion: "idle", pool: [Response { id: "a", text: "" }], groups: ["g"] }
+  var picker = Picker.new(Rulebook.new([rule], [Group { name: "g" }]))
+  for _ in 0..2 {
+    proposal = picker.propose("idle", Facts(), Moment.epoch(), 0) else panic("it always applies")
+    picker.confirm(proposal, Moment.epoch())
+  }
+
+  var tree = json.parse(picker.memory.to_json()).tree()
+  expect tree.remove_at("history.groups.g.0".split('.').list()) is not none
+  expect Memory.from_json(tree.json()) != picker.memory
+}
+
 test "any name and any fact read back as they were" (name: Text, any_value: Value) {
   value =
     each(any_value, :number(Int.max_value()), :number(Int.min_value()), :text("1"), :text("true"))
