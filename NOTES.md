@@ -50,24 +50,26 @@ None.
   edit to a group does only by closing it.
 - A rulebook refuses two rules with one name, an empty pool, a required condition or a response
   that a rule lists twice, different responses with one id, two changes to a fact in one rule,
-  adding to a fact that a rule sets to a non-number, a follow-up that no rule answers, and a required
-  or optional condition that can never hold. In JSON it also refuses an unknown field. Weights and
-  lengths of time can't be negative.
+  adding to a fact that a rule sets to a non-number, a follow-up that no rule answers, and a
+  required or optional condition that can never hold. In JSON it also refuses an unknown field.
+  Weights and lengths of time can't be negative.
 - It also refuses two groups with one name, and a rule that lists an unknown group or lists one
-  twice. A limit's count is from 1 to 100, and its window is above 0. It accepts an unused group, and
-  an urgent rule with no groups.
+  twice. A limit's count is from 1 to 100, and its window is above 0. It accepts an unused group,
+  and an urgent rule with no groups.
 - Memory keeps the uses of rules and responses that have left the book, in case they come back. An
   edited `once` or `cooldown` applies to earlier uses too, and a cooldown runs from the latest
   confirmation, even if the clock had gone back by then.
 - A confirmation counts in the groups that its own rule lists at the time, even if it's urgent. It
   doesn't count in those of another rule that shares its response.
 - A group is closed until its gap has passed since its latest confirmation, and its window since its
-  `count`th latest. "Latest" goes by the order of confirming, so an urgent rule that's confirmed after
-  the clock went back can bring the opening forward.
+  `count`th latest. "Latest" goes by the order of confirming, so an urgent rule that's confirmed
+  after the clock went back can bring the opening forward.
 - If the clock goes back, a group waits for it to catch up with its latest confirmation, even if it
   has only a limit, and that has room. One with no gap and no limit is always open.
-- A closed group makes its rules unavailable, and their proposals stale until it opens, unless they're
-  urgent. Urgency adds nothing to fit, and lifts nothing else.
-- Memory keeps each group's latest 100 confirmations by its name, even if it has no limit or has left
-  the book. An edited gap or limit applies to them. In a save from before groups, all are open.
-- Saves keep their format, and have no checksum. README.md lists the losses that go unnoticed.
+- A closed group makes its rules unavailable, and their proposals stale until it opens, unless
+  they're urgent. Urgency adds nothing to fit, and lifts nothing else.
+- Memory keeps each group's latest 100 confirmations by its name, even if it has no limit or has
+  left the book. An edited gap or limit applies to them. In a save from before groups, all are open.
+- A group that would open after the last time that a `Moment` can hold stays closed. Asked when it
+  opens, a picker gives that last time.
+- Older saves still load, and saves have no checksum. README.md lists the losses that go unnoticed.
