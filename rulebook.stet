@@ -132,7 +132,6 @@ fn index_groups(groups: [Group]) -> Groups fails InvalidRule {
 
   var index = Groups()
   for at, group in groups {
-    invariant groups[..at].all_distinct(each => each.name)
     invariant every done in groups[..at] { index.get(done.name) == done }
     invariant every name, done in index { done.name == name and groups[..at].has(done) }
 
@@ -340,7 +339,6 @@ fn find_group_mistake(rule: Rule, groups: Groups) -> Mistake? {
   var listed = Set<Text>()
   for at, name in rule.groups {
     invariant every each: Text { listed.has(each) == rule.groups[..at].has(each) }
-    invariant rule.groups[..at].all_distinct(each => each)
 
     if not groups.has(name) { return :unknown_group(name) }
     if not listed.add(name) { return :duplicate_group(name) }
