@@ -17,9 +17,13 @@ None.
    answers or replaces it, or it has lapsed.
 10. Whatever I'm offered, I can confirm at once, unless the memory has run out of turns.
 11. Nothing is confirmed whose required conditions have stopped holding through what has been
-    remembered since it was proposed.
+    remembered, or has faded, since it was proposed.
 12. Unless it's urgent, nothing is offered or confirmed within a group's gap, or beyond its limit.
 13. A save doesn't grow without bound as confirmations mount up.
+14. A fact that's remembered for a while is there until its time is up, and missing from then on,
+    unless a rule changes it.
+15. If I don't use `remember_for`, I build my books as before, and get the same proposals for the
+    same rolls.
 
 ## Other rules
 - Fit is 1 for each required condition, plus the weight of each optional one that holds. So "health
@@ -40,7 +44,17 @@ None.
 - A follow-up that nothing can answer yet stays queued, and holds up no other. Raising its occasion
   with `propose` doesn't answer it. One that has lapsed is dropped at the next confirmation. Of two
   that fall due together, the one that was queued first comes first.
-- `add` counts from the remembered value, or from 0, and ignores a current fact of the same name.
+- `add` counts from the remembered value, or from 0 if that's missing or has faded, and ignores a
+  current fact of the same name.
+- Each fact that a rule sets or adds to fades its `remember_for` after the confirmation, and from
+  that instant it's as if forgotten. Current facts never fade.
+- The last rule to set or add to a fact decides when it fades, even if it adds 0 or sets the same
+  value. With no `remember_for`, the fact stays for good. "Last" goes by the order of confirming.
+- If the clock goes back to before a fact faded, it's there again, unless a rule has changed it
+  since. Forgetting a fact that has faded counts as a change.
+- A fact that would fade after the last time that a `Moment` can hold never does.
+- A save keeps when each fact fades, whatever becomes of the rule. In a save from before fading, all
+  facts stay for good.
 - A proposal may be confirmed after another one was, so that two speakers can overlap, unless it has
   become stale. One from before an earlier save was loaded, or from another picker with the same
   rule, is judged as this picker's own once this memory has as many confirmations.
@@ -52,7 +66,8 @@ None.
   that a rule lists twice, different responses with one id, two changes to a fact in one rule,
   adding to a fact that a rule sets to a non-number, a follow-up that no rule answers, and a
   required or optional condition that can never hold. In JSON it also refuses an unknown field.
-  Weights and lengths of time can't be negative.
+  Weights and lengths of time can't be negative, and a `remember_for` is above 0. One on a rule that
+  sets and adds nothing is accepted, and does nothing.
 - It also refuses two groups with one name, and a rule that lists an unknown group or lists one
   twice. A limit's count is from 1 to 100, and its window is above 0. It accepts an unused group,
   and an urgent rule with no groups.
