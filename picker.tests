@@ -666,3 +666,18 @@ test "the same rolls give the same proposals as they always have" {
   said = List.filled_by(12, n => picker.say(after: n * 1s, roll: n))
   expect said.join(" ") == "a1 b2 c2 b1 c1 a0 b0 a2 b2 c0 b0 c1"
 }
+
+// These answers are from before facts could fade.
+test "the same rolls give the same proposals from facts that are remembered for good" {
+  var picker = picker_of([
+    adding("up", "n", 1),
+    Rule { ..adding("down", "n", -1), required: [:at_least("n", 2)], cooldown: 3h },
+    Rule { ..rule("meet"), required: [:absent("met")], remember: [:set("met", :flag(true))] },
+    Rule { ..rule("part"), required: [:at_least("n", 3)], remember: [:forget("met")] },
+    rule("plain"),
+  ])
+
+  said = List.filled_by(16, n => picker.say(after: n * 1h, roll: n))
+  expect said.join(" ")
+    == "meet up plain plain plain up down up up down plain plain down up up down"
+}
