@@ -2,7 +2,7 @@
 fn holds_for(condition: Condition, x: Value?) -> Bool {
   var facts = Facts()
   if x is some(value) { facts["x"] = value }
-  condition.holds(Known { current: facts, remembered: Facts() })
+  condition.holds(Known.of(facts))
 }
 
 test "values are equal only if they're of the same kind" {

@@ -1,18 +1,20 @@
 // All that a picker remembers.
 
 import json { Json }
-import ./facts { Facts, are_made }
+import ./facts { Facts, Fades, Remembered, are_made }
 import ./follow_ups { Pending, without }
 import ./history { History }
 import ./rules { Response, Rule, Span }
 
-// The fields have no defaults, so that a damaged save can't be read as if nothing had been said.
+// Only `fades` has a default, so that a damaged save can't be read as if nothing had been said.
 pub type Memory {
-  pub readonly facts: Facts,
+  pub readonly facts: Facts,  // This includes those that have faded.
   pub readonly history: History,
   pub readonly follow_ups: List<Pending>,
+  fades: Fades = Map(),  // Older saves don't have this.
 }
   claim every pending in @follow_ups { pending.turn <= @history.turn }
+  claim every name, _ in @fades { @facts.has(name) }
 
 pub Memory is Json { is_saved = true }
 
@@ -34,6 +36,10 @@ data SavedDelays is Json { follow_ups: List<SavedPending> }
 data SavedPending { follow_up: SavedFollowUp }
 data SavedFollowUp { delay: Span }
 
+internal fn Memory.recall(self, now: Moment) -> Remembered {
+  Remembered { facts: @facts, fades: @fades, now }
+}
+
 internal fn Memory.record(
   edit self,
   rule: Rule,
@@ -44,12 +50,12 @@ internal fn Memory.record(
   require @history.turn < Int.max_value()
   proved require rule.remember.all_distinct(change => change.target())
   proved require rule.groups.all_distinct(name => name)
-  proved require rule.can_remember(@facts)
+  proved require rule.can_remember(@recall(now))
 
   claim @history.adds_use(old @history, rule, response, now)
   claim @history.begins_shared_rounds(old @history, rule, sharers)
   claim @history.counts_in_groups(old @history, rule.groups, now)
-  claim are_made(rule.remember, old @facts, @facts)
+  claim are_made(rule.remember, rule.remember_for, (old self).recall(now), @recall(now))
 
   spec live = (old @follow_ups).filter(pending => not pending.has_lapsed(now))
   claim if (response.follow_up else rule.follow_up) is some(follow_up) {
@@ -62,9 +68,13 @@ internal fn Memory.record(
 
   @history.record(rule, response, sharers, now)
   for at, change in rule.remember {
-    invariant are_made(rule.remember[..at], old @facts, @facts)
+    invariant are_made(rule.remember[..at], rule.remember_for, (old self).recall(now), Remembered {
+      facts: @facts,
+      fades: @fades,
+      now,
+    })
 
-    change.apply(edit @facts)
+    change.apply(edit @facts, edit @fades, rule.remember_for, now)
   }
 
   @follow_ups.retain(pending => not pending.has_lapsed(now))

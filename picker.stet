@@ -1,7 +1,7 @@
 // Chooses among the rules of a rulebook, and remembers the choices that are confirmed.
 
 import random
-import ./facts { Facts, Known, are_made }
+import ./facts { Facts, Known, Remembered, are_made }
 import ./follow_ups { Pending, without }
 import ./history { Turn }
 import ./memory { Memory }
@@ -27,7 +27,7 @@ pub type Proposal {
   claim @is_settled.size == @best.rule.required.size
 
 // Whether the best rule applies, with these remembered facts and the proposal's own current ones.
-fn Proposal.still_applies(self, remembered: Facts) -> Bool {
+fn Proposal.still_applies(self, remembered: Remembered) -> Bool {
   no_facts = Facts()
   known = Known { current: no_facts, remembered }
   for at, condition in @best.rule.required {
@@ -68,9 +68,12 @@ pub fn Picker.propose(self, occasion: Str, facts: Facts, now: Moment, roll: Int)
 
   // Whatever is remembered later, its conditions are judged as if it had kept all of `facts`.
   claim if result is some(proposal) {
-    every remembered: Facts {
-      proposal.still_applies(remembered)
-        == proposal.best.rule.applies(Known { current: facts, remembered })
+    every memory: Memory {
+      every later: Moment {
+        remembered = memory.recall(later)
+        proposal.still_applies(remembered)
+          == proposal.best.rule.applies(Known { current: facts, remembered })
+      }
     }
   }
 
@@ -129,11 +132,17 @@ pub fn Picker.cancel_follow_up(edit self, occasion: Str) -> ignorable Bool {
 
   claim result == any pending in before { pending.follow_up.occasion == occasion }
   claim @memory.follow_ups == without(before, occasion)
-  claim identical(@memory.facts, old @memory.facts)
+  claim every now: Moment { identical(@memory.recall(now), (old @memory).recall(now)) }
   claim identical(@memory.history, old @memory.history)
   claim identical(@book, old @book)
 
   @memory.drop_follow_up(occasion)
+}
+
+// The remembered facts, without those that have faded by `now`.
+pub fn Picker.remembered_facts(self, now: Moment) -> Facts {
+  remembered = @memory.recall(now)
+  remembered.facts.filter((name, _) => not remembered.has_faded(name))
 }
 
 // When the group opens if nothing more is confirmed, which is `now` if it's open. Returns none if
@@ -167,7 +176,7 @@ pub fn Picker.group_opens_at(self, group_name: Str, now: Moment) -> Moment? {
 // also stale if it was made at a later turn than this memory has reached, as when an earlier save
 // has been loaded since, or if its rule has been edited or has left the book. And it's stale if its
 // rule's required conditions don't hold, on the current facts that it was proposed with and on
-// what's remembered now, or while a closed group holds its rule back.
+// what's remembered and hasn't faded by `now`, or while a closed group holds its rule back.
 pub fn Picker.confirm(edit self, proposal: Proposal, now: Moment) fails Refusal {
   claim if fails { identical(self, old self) }
 
@@ -176,7 +185,7 @@ pub fn Picker.confirm(edit self, proposal: Proposal, now: Moment) fails Refusal 
     fails Refusal.stale
   } else if old @memory.history.turn == Int.max_value() {
     fails Refusal.out_of_turns
-  } else if proposal.best.rule.can_remember(old @memory.facts) {
+  } else if proposal.best.rule.can_remember((old @memory).recall(now)) {
     succeeds
   } else {
     fails Refusal.cannot_add(_)
@@ -193,7 +202,12 @@ pub fn Picker.confirm(edit self, proposal: Proposal, now: Moment) fails Refusal 
       rule.name == proposal.best.rule.name
         and rule.pool.has(proposal.best.response)
         and (old @memory.history).may_say(rule.value, proposal.best.response, now)
-        and are_made(rule.remember, old @memory.facts, @memory.facts)
+        and are_made(
+          rule.remember,
+          rule.remember_for,
+          (old @memory).recall(now),
+          @memory.recall(now),
+        )
     }
   }
 
@@ -219,7 +233,8 @@ pub fn Picker.confirm(edit self, proposal: Proposal, now: Moment) fails Refusal 
   }
 
   claim if succeeds {
-    are_made(proposal.best.rule.remember, old @memory.facts, @memory.facts)
+    said = proposal.best.rule
+    are_made(said.remember, said.remember_for, (old @memory).recall(now), @memory.recall(now))
   }
 
   claim identical(@book, old @book)
@@ -257,7 +272,7 @@ pub fn Picker.confirm(edit self, proposal: Proposal, now: Moment) fails Refusal 
   if not @book.has(proposal.best.rule) { fail :stale }
   if proposal.made_after > @memory.history.turn { fail :stale }
   if @memory.history.has_spoken_since(rule, proposal.made_after) { fail :stale }
-  if not proposal.still_applies(@memory.facts) { fail :stale }
+  if not proposal.still_applies(@memory.recall(now)) { fail :stale }
   if @is_held_back(rule, now) { fail :stale }
   if not @memory.history.sayable(rule, now).has(response) { fail :stale }
   if proposal.answers is some(pending) {
@@ -265,13 +280,17 @@ pub fn Picker.confirm(edit self, proposal: Proposal, now: Moment) fails Refusal 
   }
 
   if @memory.history.turn == Int.max_value() { fail :out_of_turns }
-  if rule.impossible_change(@memory.facts) is some(change) { fail :cannot_add(change.target()) }
+  if rule.impossible_change(@memory.recall(now)) is some(change) {
+    fail :cannot_add(change.target())
+  }
 
   if proposal.answers is some(pending) { @cancel_follow_up(pending.follow_up.occasion) }
   @memory.record(rule, response, @book.rules_listing(response.id), now)
 }
 
-fn Picker.known(self, facts: Facts) -> Known { Known { current: facts, remembered: @memory.facts } }
+fn Picker.known(self, facts: Facts, now: Moment) -> Known {
+  Known { current: facts, remembered: @memory.recall(now) }
+}
 
 fn Picker.is_held_back(self, rule: Rule, now: Moment) -> Bool {
   claim result == not @keeps_pace(rule, now)
@@ -303,11 +322,11 @@ fn Picker.candidates(
 
   var found = List<Candidate>()
   for rule in rules {
-    if not rule.applies(@known(facts)) { continue }
-    if rule.impossible_change(@memory.facts) is not none { continue }
+    if not rule.applies(@known(facts, now)) { continue }
+    if rule.impossible_change(@memory.recall(now)) is not none { continue }
     if @is_held_back(rule, now) { continue }
     response = rng.choice(@memory.history.choices(rule, now)) else continue
-    found.push(Candidate { rule, fit: rule.fit(@known(facts)), response })
+    found.push(Candidate { rule, fit: rule.fit(@known(facts, now)), response })
   }
 
   found
@@ -333,7 +352,7 @@ spec fn Picker.is_stale(self, proposal: Proposal, now: Moment) -> Bool {
   not @book.rules_for(best.rule.occasion).has(best.rule)
     or proposal.made_after > @memory.history.turn
     or @is_overtaken(proposal)
-    or not proposal.still_applies(@memory.facts)
+    or not proposal.still_applies(@memory.recall(now))
     or not @keeps_pace(best.rule.value, now)
     or not best.rule.pool.has(best.response)
     or not @memory.history.may_say(best.rule.value, best.response, now)
@@ -353,8 +372,8 @@ internal spec fn Picker.keeps_pace(self, rule: Rule, now: Moment) -> Bool {
 }
 
 internal spec fn Picker.can_answer(self, rule: Frozen<Rule>, facts: Facts, now: Moment) -> Bool {
-  rule.applies(@known(facts))
-    and rule.can_remember(@memory.facts)
+  rule.applies(@known(facts, now))
+    and rule.can_remember(@memory.recall(now))
     and @keeps_pace(rule.value, now)
     and @memory.history.is_available(rule.value, now)
 }
@@ -363,10 +382,10 @@ internal spec fn Picker.can_answer(self, rule: Frozen<Rule>, facts: Facts, now: 
 // give this response. That isn't the one that was said last, unless no other is available.
 internal spec fn Picker.is_sound(self, candidate: Candidate, facts: Facts, now: Moment) -> Bool {
   rule = candidate.rule.value
-  rule.applies(@known(facts))
-    and rule.can_remember(@memory.facts)
+  rule.applies(@known(facts, now))
+    and rule.can_remember(@memory.recall(now))
     and @keeps_pace(rule, now)
-    and candidate.fit == rule.fit(@known(facts))
+    and candidate.fit == rule.fit(@known(facts, now))
     and rule.pool.has(candidate.response)
     and @memory.history.may_say(rule, candidate.response, now)
     and not @memory.history.is_needless_repeat(rule, candidate.response, now)
@@ -386,7 +405,7 @@ internal spec fn Picker.is_best(
 ) -> Bool {
   rules = @book.rules_for(occasion)
   rules.has(candidate.rule) and @is_sound(candidate, facts, now) and every rule in rules {
-    if @can_answer(rule, facts, now) { rule.fit(@known(facts)) <= candidate.fit }
+    if @can_answer(rule, facts, now) { rule.fit(@known(facts, now)) <= candidate.fit }
   }
 }
 

@@ -472,7 +472,7 @@ pub fn is_confirmed_without_its_conditions(
   }
 
   proposal = proposed else return false
-  known = Known { current: request.facts, remembered: picker.memory.facts }
+  known = Known { current: request.facts, remembered: picker.memory.recall(now) }
   is_unmet = proposal.best.rule.required.any(condition => not condition.holds(known))
   picker.confirm(proposal, now) catch _ { return false }
   is_unmet

@@ -22,6 +22,7 @@ pub type Value = facts.Value
 pub type Facts = facts.Facts
 pub type Condition = facts.Condition
 pub type Change = facts.Change
+pub type Lifetime = facts.Lifetime
 pub type Weight = rules.Weight
 pub type Span = rules.Span
 pub type Preference = rules.Preference

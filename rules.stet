@@ -2,7 +2,7 @@
 
 import json { Json }
 import time
-import ./facts { Change, Condition, Facts, Known }
+import ./facts { Change, Condition, Known, Lifetime, Remembered }
 
 pub type Weight = Int where it >= 0
 pub type Span = time.Seconds where it >= 0s
@@ -32,7 +32,8 @@ pub data Rule is Json {
   once: Bool = false,
   cooldown: Span = 0s,
   remember: List<Change> = [],
-  follow_up: FollowUp? = none,  // For the responses that have none of their own.
+  remember_for: Lifetime? = none,  // What it sets or adds to fades after this long.
+  follow_up: FollowUp? = none,     // For the responses that have none of their own.
   groups: List<Text> = [],
   urgent: Bool = false,  // Closed groups don't hold it back, but it still counts in them.
 }
@@ -44,13 +45,13 @@ internal fn Rule.applies(self, facts: Known) -> Bool {
 }
 
 // The first of the rule's changes that can't be made to these remembered facts, if there is one.
-internal fn Rule.impossible_change(self, remembered: Facts) -> read Change? {
+internal fn Rule.impossible_change(self, remembered: Remembered) -> read Change? {
   claim (result is none) == @can_remember(remembered)
 
   @remember.first_where(change => not change.can_apply(remembered))
 }
 
-internal spec fn Rule.can_remember(self, remembered: Facts) -> Bool {
+internal spec fn Rule.can_remember(self, remembered: Remembered) -> Bool {
   every change in @remember { change.is_possible(remembered) }
 }
 

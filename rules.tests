@@ -1,12 +1,8 @@
 import ./helpers { flags, rule }
 
-fn Rule.applies_with(self, set: [Str]) -> Bool {
-  @applies(Known { current: flags(set), remembered: flags([]) })
-}
+fn Rule.applies_with(self, set: [Str]) -> Bool { @applies(Known.of(flags(set))) }
 
-fn Rule.fit_with(self, set: [Str]) -> i128 {
-  @fit(Known { current: flags(set), remembered: flags([]) })
-}
+fn Rule.fit_with(self, set: [Str]) -> i128 { @fit(Known.of(flags(set))) }
 
 test "a rule applies only with all of its required facts" {
   storm = Rule { ..rule("storm"), required: [:present("rain"), :present("wind")] }

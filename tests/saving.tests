@@ -190,6 +190,7 @@ test "only the losses that README.md lists go unnoticed" {
     "history.groups",
     "history.groups.voice",
     "follow_ups.0.follow_up.patience",
+    "fades",
   ]
 
   if is_in_game { expected.push("follow_ups.0.follow_up.delay") }

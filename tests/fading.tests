@@ -1,0 +1,131 @@
+// Facts that are remembered for a while, as a caller sees them.
+
+import json
+import remarks { Facts, Lifetime, Picker, Preference, Proposal, Response, Rule, Rulebook, Value }
+
+fn at(elapsed: Duration) -> Moment { Moment.epoch() + elapsed }
+
+// A rule whose occasion and only response have its name.
+fn rule(name: Str) -> Rule {
+  Rule { name, occasion: name, pool: [Response { id: name, text: "" }] }
+}
+
+fn warning(name: Str, remember_for: Lifetime?) -> Rule {
+  Rule { ..rule(name), remember: [:set("warned", :flag(true))], remember_for }
+}
+
+fn picker_with(extra: [Rule] = []) -> Picker {
+  var rules: List<Rule> = [
+    warning("warn", 30s),
+    Rule { ..rule("told you"), occasion: "slip", required: [:present("warned")] },
+    Rule { ..rule("careful"), occasion: "slip" },
+    Rule { ..rule("fall"), remember: [:add("falls", 1)], remember_for: 10s },
+  ]
+  rules.extend(extra)
+  Picker.new(Rulebook.new(rules))
+}
+
+fn offer(picker: Picker, occasion: Str, after: Duration, facts: Facts = Facts()) -> Proposal {
+  picker.propose(occasion, facts, at(after), 0) else panic("there should be a response")
+}
+
+// Proposes and confirms at each of the times.
+fn say(edit picker: Picker, occasion: Str, times: [Duration]) {
+  for after in times { picker.confirm(offer(picker, occasion, after), at(after)) }
+}
+
+// The names of the winner and the runners-up.
+fn ranking(picker: Picker, occasion: Str, after: Duration, facts: Facts = Facts()) -> List<Text> {
+  proposal = picker.propose(occasion, facts, at(after), 0) else return []
+  ([proposal.best] + proposal.runners_up).map(candidate => candidate.rule.name)
+}
+
+fn recalled(picker: Picker, fact: Str, after: Duration) -> Value? {
+  picker.remembered_facts(at(after)).get(fact)
+}
+
+fn is_warned(picker: Picker, after: Duration) -> Bool {
+  recalled(picker, "warned", after) is not none
+}
+
+fn just_warned() -> Facts { Map.of_pairs([("warned", :flag(true))]) }
+
+test "a fact is there until its time is up, and a current one never fades" {
+  var picker = picker_with()
+  say(edit picker, "warn", [0s])
+  expect ranking(picker, "slip", 29.999s) == ["told you", "careful"]
+  expect ranking(picker, "slip", 30s) == ["careful"]
+  expect ranking(picker, "slip", 30s, just_warned()) == ["told you", "careful"]
+  expect picker.remembered_facts(at(29.999s)) == just_warned()
+  expect picker.remembered_facts(at(30s)).is_empty()
+}
+
+test "the last rule to set a fact decides when it fades, whether that's later or sooner" {
+  (occasion, end) = each(("warn", 50s), ("brief", 25s))
+  var picker = picker_with([warning("brief", 5s)])
+  say(edit picker, "warn", [0s])
+  say(edit picker, occasion, [20s])
+  expect is_warned(picker, end - 1ms) and not is_warned(picker, end)
+}
+
+test "a fact stays for good if the last rule to set it has no remember_for" {
+  var picker = picker_with([warning("lasting", none)])
+  say(edit picker, "warn", [0s])
+  say(edit picker, "lasting", [each(20s, 40s)])
+  expect is_warned(picker, 1_000_000s)
+}
+
+test "each addition renews a counter, which counts from 0 once it has faded" {
+  var picker = picker_with()
+  say(edit picker, "fall", [0s, 8s, 16s])
+  expect recalled(picker, "falls", 25.999s) == :number(3)
+  expect recalled(picker, "falls", 26s) is none
+
+  say(edit picker, "fall", [26s])
+  expect recalled(picker, "falls", each(26s, 35.999s)) == :number(1)
+  expect recalled(picker, "falls", 36s) is none
+}
+
+test "a fact that has faded adds nothing to fit, and is absent" {
+  var picker = picker_with([
+    Rule { ..rule("prefers"), optional: [Preference { when: :present("warned"), weight: 2 }] },
+    Rule { ..rule("unwarned"), required: [:absent("warned")] },
+  ])
+  say(edit picker, "warn", [0s])
+  expect offer(picker, "prefers", 29.999s).best.fit == 2
+  expect offer(picker, "prefers", 30s).best.fit == 0
+  expect ranking(picker, "unwarned", 29.999s).is_empty()
+  expect ranking(picker, "unwarned", 30s) == ["unwarned"]
+}
+
+test "a fact is there again if the clock goes back" {
+  var picker = picker_with()
+  say(edit picker, "warn", [100s])
+  expect [130s, 129s, 50s].map(after => is_warned(picker, after)) == [false, true, true]
+}
+
+// A book of one rule, which remembers nothing.
+fn careful_json(remember_for: Str) -> Text {
+  `[{"name": "careful", "occasion": "slip", "pool": [{"id": "careful", "text": "Careful!"}],`
+    + "\"remember_for\": {remember_for}}]"
+}
+
+test "a remember_for of 0 or less is refused, in code and in JSON" {
+  expect Lifetime.of(each(0s, -1s)) is none
+  _ = Rulebook.from_json(careful_json(each("0", "-1"))) catch json.Error(error) {
+    expect error.path == "[0].remember_for"
+    return
+  }
+
+  panic("it should be refused")
+}
+
+test "any other is accepted, even on a rule that remembers nothing" {
+  (written, span) = each(("0.000001", 1us), ("0.5", 0.5s), ("30", 30s))
+  expect Lifetime.of(span) is not none
+
+  var picker = Picker.new(Rulebook.from_json(careful_json(written)))
+  expect offer(picker, "slip", 0s).best.rule.remember_for == span
+  say(edit picker, "slip", [0s])
+  expect picker.memory.facts.is_empty()
+}
