@@ -129,3 +129,64 @@ test "any other is accepted, even on a rule that remembers nothing" {
   say(edit picker, "slip", [0s])
   expect picker.memory.facts.is_empty()
 }
+
+test "a proposal is stale once a fact that it requires has faded, unless a current one met it" {
+  var picker = picker_with()
+  say(edit picker, "warn", [0s])
+  from_memory = offer(picker, "slip", 29s)
+  from_current = offer(picker, "slip", 29s, just_warned())
+  expect picker.confirm(from_memory, at(30s)) fails :stale
+
+  (proposal, after) = each((from_memory, 29.999s), (from_current, 30s))
+  picker.confirm(proposal, at(after))
+}
+
+test "an addition goes by the time of the confirmation, and not of the proposal" {
+  var picker = picker_with()
+  say(edit picker, "fall", [0s])
+  picker.confirm(offer(picker, "fall", 9s), at(10s))
+  expect recalled(picker, "falls", 19.999s) == :number(1)
+  expect recalled(picker, "falls", 20s) is none
+}
+
+test "a rule that couldn't add comes back when the fact fades" {
+  blocker: Value = each(:flag(true), :number(Int.max_value()))
+  blocks = Rule { ..rule("block"), remember: [:set("falls", blocker)], remember_for: 5s }
+  var earlier = Picker.new(Rulebook.new([blocks]))
+  say(edit earlier, "block", [0s])
+
+  var picker = Picker.new(picker_with().book, earlier.memory)
+  expect ranking(picker, "fall", 4.999s).is_empty()
+  proposal = offer(picker, "fall", 5s)
+  expect picker.confirm(proposal, at(4.999s)) fails :cannot_add("falls")
+  picker.confirm(proposal, at(5s))
+  expect recalled(picker, "falls", 5s) == :number(1)
+}
+
+test "the clock going back undoes fading, but nothing that a rule has done since" {
+  var picker = picker_with([Rule { ..rule("relent"), remember: [:forget("warned")] }])
+  say(edit picker, "warn", [0s])
+  say(edit picker, "fall", [0s, 1s, 100s])
+  expect recalled(picker, "falls", 2s) == :number(1)
+  expect is_warned(picker, 2s)
+
+  say(edit picker, "relent", [100s])
+  expect not is_warned(picker, 2s)
+}
+
+test "the memory's own facts still show those that have faded" {
+  var picker = picker_with()
+  say(edit picker, "warn", [0s])
+  say(edit picker, "slip", [1h])
+  expect picker.memory.facts == just_warned()
+}
+
+test "a fact doesn't fade early at the end of time" {
+  end = at(Duration.from_seconds(Int.max_value())) - at(0s)
+  var picker = picker_with()
+  say(edit picker, "warn", [end - 29s])
+  expect is_warned(picker, end)
+
+  say(edit picker, "warn", [end - 30s])
+  expect is_warned(picker, end - 1us) and not is_warned(picker, end)
+}
