@@ -1,7 +1,9 @@
 // Facts that are remembered for a while, as a caller sees them.
 
 import json
-import remarks { Facts, Lifetime, Picker, Preference, Proposal, Response, Rule, Rulebook, Value }
+import remarks {
+  Facts, Lifetime, Memory, Picker, Preference, Proposal, Response, Rule, Rulebook, Value,
+}
 
 fn at(elapsed: Duration) -> Moment { Moment.epoch() + elapsed }
 
@@ -102,6 +104,42 @@ test "a fact is there again if the clock goes back" {
   var picker = picker_with()
   say(edit picker, "warn", [100s])
   expect [130s, 129s, 50s].map(after => is_warned(picker, after)) == [false, true, true]
+}
+
+test "a save keeps when a fact fades, even if its rule is edited or removed" {
+  var picker = picker_with()
+  say(edit picker, "warn", [0s])
+  book = each(picker.book, Rulebook.new([warning("warn", 100s)]), Rulebook.new([rule("other")]))
+  loaded = Picker.new(book, Memory.from_json(picker.memory.to_json()))
+  expect is_warned(loaded, 29.999s) and not is_warned(loaded, 30s)
+}
+
+// What "warn" left at 0, before facts could fade.
+const older_save = """
+  \{"facts": \{"warned": true},
+   "history": \{"turn": 1,
+     "responses": \{"warn": \{"turn": 1, "at": "1970-01-01T00:00:00.000Z"}},
+     "rules": \{"warn": \{"turn": 1, "at": "1970-01-01T00:00:00.000Z", "round_start": 1}},
+     "shared_starts": \{}, "groups": \{}},
+   "follow_ups": []}
+  """
+
+test "the facts of an older save stay for good" {
+  expect is_warned(Picker.new(picker_with().book, Memory.from_json(older_save)), 1_000_000s)
+}
+
+test "a fade reads back exactly, whatever its times" (now: Moment, any_span: Lifetime) {
+  span: Lifetime = each(any_span, 1us, Duration.from_seconds(Int.max_value()) - 1us)
+  var picker = picker_with([warning("other", span)])
+  say(edit picker, "other", [now - at(0s)])
+  expect Memory.from_json(picker.memory.to_json()) == picker.memory
+}
+
+test "a save is refused if a fade has lost its fact, or has no length" {
+  var picker = picker_with()
+  say(edit picker, "warn", [0s])
+  (right, wrong) = each((`"warned":true`, ""), (`"lifetime":30`, `"lifetime":0`))
+  expect Memory.from_json(picker.memory.to_json().replace(right, wrong)) fails json.Error { .. }
 }
 
 // A book of one rule, which remembers nothing.

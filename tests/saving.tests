@@ -159,11 +159,27 @@ fn member_paths(node: json.Node, prefix: Str = "") -> List<Text> {
   paths
 }
 
+fn with_fading_fact() -> Memory {
+  pool: List<Response> = [Response { id: "warn", text: "" }]
+  rule = Rule {
+    name: "warn",
+    occasion: "idle",
+    pool,
+    remember: [:set("warned", :flag(true))],
+    remember_for: 30s,
+  }
+
+  var picker = Picker.new(Rulebook.new([rule]))
+  proposal = picker.propose("idle", Facts(), Moment.epoch(), 0) else panic("it always applies")
+  picker.confirm(proposal, Moment.epoch())
+  picker.memory
+}
+
 // This takes its fields from a new save, so it also covers one that's added later with a default.
 test "only the losses that README.md lists go unnoticed" {
   rules = rules_json.replace(`"delay": 1.5}`, `"delay": 1.5, "patience": 9}, "groups": ["voice"]`)
   book = Rulebook.from_json(`{"groups": [{"name": "voice"}], "rules": ` + rules + "}")
-  var picker = Picker.new(book)
+  var picker = Picker.new(book, with_fading_fact())
   proposal =
     picker.propose("enter", morning(), Moment.epoch(), 0) else panic("the greeting applies")
   picker.confirm(proposal, Moment.epoch())
@@ -185,12 +201,15 @@ test "only the losses that README.md lists go unnoticed" {
     "facts.visits",
     "facts.met",
     "history.responses.welcome",
+    "history.responses.warn",
     "history.rules.greet",
+    "history.rules.warn",
     "history.shared_starts",
     "history.groups",
     "history.groups.voice",
     "follow_ups.0.follow_up.patience",
     "fades",
+    "fades.warned",
   ]
 
   if is_in_game { expected.push("follow_ups.0.follow_up.delay") }
