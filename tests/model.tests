@@ -1,6 +1,6 @@
 // Runs random rules through long sessions, beside a slow model that calls none of the package's
 // logic. Proposals are confirmed at once, late, twice or never. Along the way, follow-ups are
-// canceled, the rules and groups are edited, and earlier saves are loaded.
+// canceled, facts fade, the rules and groups are edited, and earlier saves are loaded.
 
 import random { Rng }
 import remarks {
@@ -17,11 +17,21 @@ type Model {
   log: List<Said> = [],
   dealt: Map<Text, List<Text>> = Map(),  // By rule, the responses said since its pool was refilled.
   remembered: Facts = Map(),
+  ends: Map<Text, Moment?> = Map(),  // By fact, as the last rule to set or add to it decided.
   waiting: List<Waiting> = [],
 }
 
-fn Model.holds(self, condition: Condition, current: Facts) -> Bool {
-  var all = copy @remembered
+fn Model.unfaded(self, now: Moment) -> Facts {
+  var facts = copy @remembered
+  for name, end in @ends {
+    if end is some(moment) and moment <= now { facts.swap_remove(name) }
+  }
+
+  facts
+}
+
+fn Model.holds(self, condition: Condition, current: Facts, now: Moment) -> Bool {
+  var all = @unfaded(now)
   for name, value in current { all[name] = value }
   match condition {
     :absent(name) => not all.has(name)
@@ -89,10 +99,11 @@ fn Model.choices(self, rule: Rule, now: Moment) -> List<Response> {
 }
 
 // The first fact that the rule can't add to.
-fn Model.stuck_counter(self, rule: Rule) -> Text? {
+fn Model.stuck_counter(self, rule: Rule, now: Moment) -> Text? {
+  facts = @unfaded(now)
   for change in rule.remember {
     :add(name, amount) = change else continue
-    value = @remembered.get(name) else continue
+    value = facts.get(name) else continue
     :number(n) = value else return name
     if not (Int.min_value() <= i128(n) + i128(amount) <= Int.max_value()) { return name }
   }
@@ -104,10 +115,13 @@ fn Model.stuck_counter(self, rule: Rule) -> Text? {
 fn Model.fits(self, occasion: Str, facts: Facts, now: Moment) -> Map<Text, i128> {
   var fits = Map<Text, i128>()
   for rule in @rules {
-    if rule.occasion != occasion or rule.required.any(each => not @holds(each, facts)) { continue }
+    if rule.occasion != occasion or rule.required.any(each => not @holds(each, facts, now)) {
+      continue
+    }
+
     if not rule.pool.any(response => @allows(rule, response, now)) { continue }
-    if @stuck_counter(rule) is not none or @is_hushed(rule, now) { continue }
-    met = rule.optional.filter(each => @holds(each.when, facts))
+    if @stuck_counter(rule, now) is not none or @is_hushed(rule, now) { continue }
+    met = rule.optional.filter(each => @holds(each.when, facts, now))
     fits[rule.name] = rule.required.size + met.sum(each => Int(each.weight))
   }
 
@@ -125,11 +139,11 @@ fn Model.refusal(self, offer: Offer, now: Moment) -> Refusal? {
   rule = offer.proposal.best.rule.value
   if not @rules.has(rule) or offer.log_size > @log.size { return :stale }
   if @log[offer.log_size..].any(said => said.rule == rule.name) { return :stale }
-  if rule.required.any(each => not @holds(each, offer.facts)) { return :stale }
+  if rule.required.any(each => not @holds(each, offer.facts, now)) { return :stale }
   if not @allows(rule, offer.proposal.best.response, now) { return :stale }
   if @is_hushed(rule, now) { return :stale }
   if offer.answers is some(answered) and not @due(now).has(answered) { return :stale }
-  :cannot_add(try @stuck_counter(rule))
+  :cannot_add(try @stuck_counter(rule, now))
 }
 
 fn Model.confirm(edit self, offer: Offer, now: Moment) {
@@ -142,12 +156,17 @@ fn Model.confirm(edit self, offer: Offer, now: Moment) {
   for name in @dealt.keys() { @dealt[name].push(response.id) }
   @log.push(Said { rule: rule.name, response: response.id, groups: rule.groups, at: now })
 
+  unfaded = @unfaded(now)
   for change in rule.remember {
+    if change is :set(name, _) | :add(name, _) {
+      @ends[name] = rule.remember_for.map(span => now + span)
+    }
+
     match change {
       :set(name, value) => @remembered[name] = value
       :forget(name) => @remembered.swap_remove(name)
       :add(name, amount) => {
-        before = if @remembered.get(name) is some(:number(n)) { n } else { 0 }
+        before = if unfaded.get(name) is some(:number(n)) { n } else { 0 }
         @remembered[name] = :number(before + amount)
       }
     }
@@ -318,6 +337,12 @@ fn Model.edit_groups(edit self, edit rng: Rng) {
   }
 }
 
+fn Model.edit_lifetimes(edit self, edit rng: Rng) {
+  for edit rule in @rules {
+    rule.remember_for = if rng.chance(0.7) { (1 + rng.below(6)) * 1s } else { none }
+  }
+}
+
 // Makes a proposal for an occasion or a follow-up, and checks it against the model.
 fn checked_offer(picker: Picker, model: Model, now: Moment, edit rng: Rng) -> Offer? {
   facts = some_facts(edit rng)
@@ -337,9 +362,10 @@ fn checked_offer(picker: Picker, model: Model, now: Moment, edit rng: Rng) -> Of
   Offer { proposal, facts, log_size: model.log.size, answers: due[0] }
 }
 
-fn expect_same_memory(picker: Picker, model: Model) {
+fn expect_same_memory(picker: Picker, model: Model, now: Moment) {
   expect picker.memory.history.turn == model.log.size
   expect picker.memory.facts == model.remembered
+  expect picker.remembered_facts(now) == model.unfaded(now)
   expect picker.memory.follow_ups.map(each => (each.follow_up.occasion, each.due_at()))
     == model.waiting.map(each => (each.occasion, each.from))
 }
@@ -356,10 +382,12 @@ test "a picker agrees with the model" (seed: Int) {
   // Some sessions are left alone, so that their pools go through many rounds.
   disruption = each(0.0, 0.06)
   has_groups = each(false, true)
+  has_fading = each(false, true)
 
   var rng = random.new(seed), now = Moment.epoch(), offers = List<Offer>()
   var model = Model { rules: some_rules(edit rng) }
   if has_groups { model.edit_groups(edit rng) }
+  if has_fading { model.edit_lifetimes(edit rng) }
   var picker = Picker.new(Rulebook.new(model.rules, model.groups))
   var saved_model = copy model, saved = picker.memory.to_json()
   for _ in 0..120 {
@@ -377,6 +405,11 @@ test "a picker agrees with the model" (seed: Int) {
 
     if has_groups and rng.chance(disruption * 2.0) {
       model.edit_groups(edit rng)
+      picker = Picker.new(Rulebook.new(model.rules, model.groups), picker.memory)
+    }
+
+    if has_fading and rng.chance(disruption * 2.0) {
+      model.edit_lifetimes(edit rng)
       picker = Picker.new(Rulebook.new(model.rules, model.groups), picker.memory)
     }
 
@@ -406,7 +439,7 @@ test "a picker agrees with the model" (seed: Int) {
       }
     }
 
-    expect_same_memory(picker, model)
+    expect_same_memory(picker, model, now)
     expect_same_openings(picker, model, now)
   }
 }
