@@ -1,6 +1,6 @@
 // Runs rulebooks far larger than a game's, and prints how long each takes.
 
-import remarks { Facts, Group, Limit, Memory, Picker, Response, Rule, Rulebook }
+import remarks { Change, Facts, Group, Limit, Memory, Picker, Preference, Response, Rule, Rulebook }
 
 fn numbered_rule(n: Int, occasions: Int, pool_size: Int) -> Rule {
   Rule {
@@ -70,4 +70,17 @@ fn main() {
   names = groups.map(group => group.name)
   warning = Rule { ..numbered_rule(0, 1, 200), groups: names, urgent: true }
   run("An urgent rule in all 1,000 groups", [warning], 1, turns: 200, groups: groups)
+
+  // From the 1,000th turn on, 1,000 facts are remembered, and each turn reads one and adds to it.
+  counters = List.filled_by(1000, n => {
+    Rule { ..numbered_rule(n, 1000, 4), optional: [Preference { when: :present("uses of {n}") }] }
+  })
+
+  run("1,000 facts that stay for good", counters, 1000, turns: 4000)
+  fading = counters.map(rule => Rule { ..rule, remember_for: 30s })
+  run("1,000 facts that fade", fading, 1000, turns: 4000)
+
+  changes = List.filled_by(100_000, n => Change.add("count {n}", 1))
+  hoarder = Rule { ..numbered_rule(0, 1, 5), remember: changes, remember_for: 30s }
+  run("A rule that adds to 100,000 facts that fade", [hoarder], 1, turns: 5)
 }
