@@ -23,7 +23,8 @@
     "occasion": "walk",
     "required": [{"equals": ["weather", "rain"]}, {"at_least": ["height", 2000]}],
     "pool": [{"id": "rope", "text": "Wet rock up here. Keep a hand on the rope.", "once": true}],
-    "remember": [{"set": ["warned", true]}]
+    "remember": [{"set": ["warned", true]}],
+    "remember_for": 30
   },
   {
     "name": "sympathy",

@@ -20,3 +20,12 @@ test "whatever the rolls, the same rules win and no line repeats" {
     "300s, sun, walk (small talk 0)",
   ]
 }
+
+test "the guide only brings up her warning for half a minute" {
+  (later, expected) = each((29s, "told you"), (30s, "sympathy"), (7 * 24h, "sympathy"))
+  var guide = Picker.new(Rulebook.from_json(guide_rules))
+  facts: Facts = Map.of_pairs([("weather", :text("rain")), ("height", :number(2100))])
+  start = Moment.epoch()
+  guide.confirm(try guide.propose("walk", facts, start, 0), start)
+  expect (try guide.propose("slip", facts, start + later, 0)).best.rule.name == expected
+}
