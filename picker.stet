@@ -27,7 +27,7 @@ pub type Proposal {
   claim @is_settled.size == @best.rule.required.size
 
 // Whether the best rule applies, with these remembered facts and the proposal's own current ones.
-fn Proposal.still_applies(self, remembered: Remembered) -> Bool {
+internal fn Proposal.still_applies(self, remembered: Remembered) -> Bool {
   no_facts = Facts()
   known = Known { current: no_facts, remembered }
   for at, condition in @best.rule.required {
@@ -141,6 +141,9 @@ pub fn Picker.cancel_follow_up(edit self, occasion: Str) -> ignorable Bool {
 
 // The remembered facts, without those that have faded by `now`.
 pub fn Picker.remembered_facts(self, now: Moment) -> Facts {
+  // They're the ones that conditions and additions see.
+  claim every name: Text { result.get(name) == @memory.recall(now).get(name) }
+
   remembered = @memory.recall(now)
   remembered.facts.filter((name, _) => not remembered.has_faded(name))
 }

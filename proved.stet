@@ -4,7 +4,7 @@
 // that are stale or from another rulebook, and a clock that goes back. The rules may be edited
 // between any two calls.
 
-import ./facts { Facts, Known }
+import ./facts { Change, Facts, Known, are_made, is_unchanged }
 import ./follow_ups { Pending }
 import ./groups { Group }
 import ./memory { Memory }
@@ -50,6 +50,20 @@ fn run(edit picker: Picker, step: Step) -> Confirmation? {
 
   claim if result is some(done) and done.proposal.answers is some(pending) {
     (old picker.memory.follow_ups).has(pending) and not picker.memory.follow_ups.has(pending)
+  }
+
+  claim if result is some(done) {
+    rule = done.proposal.best.rule
+    are_made(
+      rule.remember,
+      rule.remember_for,
+      (old picker.memory).recall(done.at),
+      picker.memory.recall(done.at),
+    )
+  } else {
+    every now: Moment {
+      identical(picker.memory.recall(now), (old picker.memory).recall(now))
+    }
   }
 
   claim identical(picker.book, if step is :switch_to(book) { book } else { old picker.book })
@@ -473,9 +487,41 @@ pub fn is_confirmed_without_its_conditions(
 
   proposal = proposed else return false
   known = Known { current: request.facts, remembered: picker.memory.recall(now) }
+  prove proposal.still_applies(known.remembered) == proposal.best.rule.applies(known)
   is_unmet = proposal.best.rule.required.any(condition => not condition.holds(known))
   picker.confirm(proposal, now) catch _ { return false }
   is_unmet
+}
+
+// A fact that a rule sets or adds to is there until its time is up, and missing from then on,
+// unless a rule changes it. With no `remember_for`, its time is never up. That's so whenever it's
+// asked for, and whatever the fact was before.
+pub fn is_misremembered(
+  edit picker: Picker,
+  first: Confirmation,
+  change: Change,
+  steps: [Step],
+  asked: Moment,
+) -> Bool {
+  require first.proposal.best.rule.remember.has(change) and change is not :forget(_)
+
+  claim not result
+
+  fact = change.target()
+  if run(edit picker, :confirm(first)) is none { return false }
+  value = picker.memory.facts.get(fact) else return true
+  spec changed = picker.memory
+  for step in steps {
+    invariant is_unchanged(fact, changed.recall(asked), picker.memory.recall(asked))
+
+    next = run(edit picker, step) else continue
+    if next.proposal.best.rule.remember.any(each => each.target() == fact) { return false }
+  }
+
+  is_time_up = first.proposal.best.rule.remember_for is some(span)
+    and asked.micros() >= first.at.micros() + span.micros()
+  found = picker.remembered_facts(asked)
+  if is_time_up { found.has(fact) } else { found.get(fact) != value }
 }
 
 // Other things being equal, the rule that requires more fits better.
