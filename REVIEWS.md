@@ -58,3 +58,52 @@ README.md is corrected in the next commit, where it said more than the claims do
   better" leave out 8.
 - `Rulebook.new` was said to refuse all the mistakes in NOTES.md, but ranges are checked by their
   types. See 7.
+
+## 2027-01-08, at 2af8891
+No bug found. This review looked where the one above didn't, and left README.md alone.
+
+### Tried
+All through callers outside the project, which aren't committed.
+- 3,000 random sessions of 250 steps beside a new model, with what the last one left out:
+  follow-ups, canceling, proposals confirmed late, twice or on a second picker, edited books, and
+  loading earlier saves. They agreed throughout. Some 30,000 follow-ups were answered, `:cannot_add`
+  and each reason for `:stale` came up, and no refusal changed the save.
+- 8,000 fractional lifetimes in JSON, checked across a save at a microsecond before they end and as
+  they end. Also exponents, and the longest `Duration` in each field at once. JSON drops what's finer
+  than a microsecond, so a `remember_for` of 0.0000009 is refused as 0.
+- Saves that another tool has rewritten, with sorted keys, a byte-order mark, a time zone or 3.0 for
+  3, and a save inside a caller's own camel-case JSON. Texts such as "123" and "true" stay texts.
+- Saves from 4daecde, which first had a README, and from just before `shared_starts`. See 6.
+- 64 tasks with one book, and 64 that race on one picker for 500 one-time lines. Each was said once.
+- The order in which a pool of four is dealt. All 24 orders come up about equally often.
+- 50,000 and then 200,000 conditions, preferences, changes or one-time lines in one rule, rules that
+  share one line, and rules with 400-byte names. The times grow about in step with the size.
+- The demo, and `stet release` in a copy. A caller builds for JavaScript too, but that wasn't run.
+
+### For the owner to decide
+README.md or NOTES.md names or implies each of these too. Each was seen, and those likeliest to be
+met come first. Times are in seconds.
+1. **A game clock that restarts at 0 undoes a save's timing.** README.md suggests
+   `Moment.epoch() + elapsed`, and doesn't say to save `elapsed` too. "warn" speaks at 7,200, with a
+   `remember_for` of 30 and a group whose gap is 5. Save once it has faded, and load with the clock
+   at 0. "told you" wins again, and for two hours "warned" is back and the group is closed. Should
+   README.md warn of this?
+2. **A follow-up never comes while its rule keeps speaking.** With a delay of 5, and a rule that
+   speaks every 4, none fell due in ten minutes, since each replaced the last.
+3. **Another rule's follow-up can wipe out one that was to wait for good.** A queues one at 0, with
+   a delay of 5 and no patience. At 1, B queues one for the same occasion, with no delay and a
+   patience of 1, which lapses unanswered. A's never comes.
+4. **A patience of 0 is accepted, but a loop that ticks misses it.** It's due for one microsecond.
+   With a delay of 5 and a tick every 0.016667, it was never proposed. An author might take 0 to
+   turn it off, as it does a cooldown or a gap.
+5. **Renaming a one-time rule brings it back,** even with the same response id, unless that response
+   is one-time itself.
+6. **A save from before `shared_starts` can repeat a shared line too soon.** A and B have always
+   shared x, y, z. A says z, y, x, z, y, x, y, x under the old version. After the load, the next line
+   was y, though z was left. A line came too soon in 65 of 300 sessions that were saved at a random
+   turn. It's akin to 1 in the review above.
+7. **One confirmation with the clock ahead loses follow-ups.** One is queued at 0, with a delay of 5
+   and a patience of 30. An unrelated rule is confirmed at 3,600. With the clock put back to 5, the
+   follow-up is gone, though a faded fact would be there again.
+8. **An optional condition that's listed twice counts twice,** though a required one is refused for
+   that reason. A rule that lists one three times beats a rule that requires it and one more.
