@@ -80,11 +80,14 @@ internal spec fn History.is_needless_repeat(
   response: Response,
   now: Moment,
 ) -> Bool {
-  @has_said(response.id)
-    and (every other in rule.pool {
-      other == response or @last_turn(other) < @last_turn(response)
-    })
+  @was_said_last(rule, response)
     and any other in rule.pool { other != response and @may_say(rule, other, now) }
+}
+
+internal spec fn History.was_said_last(self, rule: Rule, response: Response) -> Bool {
+  @has_said(response.id) and every other in rule.pool {
+    other == response or @last_turn(other) < @last_turn(response)
+  }
 }
 
 internal fn History.sayable(self, rule: Rule, now: Moment) -> List<Response> {

@@ -359,6 +359,7 @@ spec fn Picker.is_stale(self, proposal: Proposal, now: Moment) -> Bool {
     or not @keeps_pace(best.rule.value, now)
     or not best.rule.pool.has(best.response)
     or not @memory.history.may_say(best.rule.value, best.response, now)
+    or @memory.history.is_needless_repeat(best.rule.value, best.response, now)
     or (proposal.answers is some(pending)
       and not (@memory.follow_ups.has(pending) and pending.is_due(now)))
 }

@@ -286,6 +286,33 @@ pub fn repeats_too_soon(take book: Rulebook, rule: Frozen<Rule>, steps: [Step]) 
   false
 }
 
+// Once a response has been said, and until another of its pool is, no rule is confirmed with it
+// while it could give another. That's so whenever and wherever the proposal was made.
+pub fn is_said_back_to_back(
+  edit picker: Picker,
+  first: Confirmation,
+  steps: [Step],
+  last: Confirmation,
+) -> Bool {
+  require last.proposal.best.response.id == first.proposal.best.response.id
+
+  claim not result
+
+  rule = last.proposal.best.rule.value
+  repeated = last.proposal.best.response
+  if run(edit picker, :confirm(first)) is none { return false }
+  for step in steps {
+    invariant if rule.pool.has(repeated) { picker.memory.history.was_said_last(rule, repeated) }
+
+    next = run(edit picker, step) else continue
+    if rule.pool.any(each => each.id == next.proposal.best.response.id) { return false }
+  }
+
+  has_another = picker.memory.history.sayable(rule, last.at).any(each => each != repeated)
+  picker.confirm(last.proposal, last.at) catch _ { return false }
+  has_another
+}
+
 // A listener notes the time of every confirmation in a group, after those that the memory starts
 // with, and forgets none. The memory, which keeps only the latest, agrees with the listener on
 // whether the group is open, whatever gap and limit it's given by then.

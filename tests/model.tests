@@ -89,7 +89,7 @@ fn Model.allows(self, rule: Rule, response: Response, now: Moment) -> Bool {
   if left.is_empty() { rule.pool.has(response) } else { left.has(response) }
 }
 
-// What the rule may propose. That leaves out the last one of its pool to be said, if it can.
+// What the rule may give. That leaves out the last one of its pool to be said, if it can.
 fn Model.choices(self, rule: Rule, now: Moment) -> List<Response> {
   allowed = rule.pool.filter(response => @allows(rule, response, now))
   last = @log.last_where(said => rule.pool.any(response => response.id == said.response))
@@ -140,7 +140,7 @@ fn Model.refusal(self, offer: Offer, now: Moment) -> Refusal? {
   if not @rules.has(rule) or offer.log_size > @log.size { return :stale }
   if @log[offer.log_size..].any(said => said.rule == rule.name) { return :stale }
   if rule.required.any(each => not @holds(each, offer.facts, now)) { return :stale }
-  if not @allows(rule, offer.proposal.best.response, now) { return :stale }
+  if not @choices(rule, now).has(offer.proposal.best.response) { return :stale }
   if @is_hushed(rule, now) { return :stale }
   if offer.answers is some(answered) and not @due(now).has(answered) { return :stale }
   :cannot_add(try @stuck_counter(rule, now))
