@@ -23,7 +23,9 @@ None.
 14. A fact that's remembered for a while is there until its time is up, and missing from then on,
     unless a rule changes it.
 15. If I don't use `remember_for`, I build my books as before, and get the same proposals for the
-    same rolls.
+    same rolls, except as 16 requires.
+16. No rule is offered or confirmed with the response of its pool that was said last, while it could
+    give another.
 
 ## Other rules
 - Fit is 1 for each required condition, plus the weight of each optional one that holds. So "health
@@ -32,8 +34,8 @@ None.
 - A pool waits for its last unused response to cool down, and its rule is unavailable until then.
 - Where pools only overlap, each rule goes by its own. So one whose pool is used up may repeat a
   shared response before the other's is.
-- A refilled pool doesn't begin with the response that was said last, unless no other is available.
-  That's judged when it's proposed, and not again when it's confirmed.
+- A proposal that's stale because its response was said last can be confirmed once another of its
+  pool has been said, if the response is still available.
 - A pool that's used up is refilled when any rule next says one of its responses, and that one
   counts as dealt. So rules that have always had the same pool use it up together.
 - If the clock goes back, cooldowns and follow-ups wait for it to catch up. What has no cooldown

@@ -73,14 +73,15 @@ internal spec fn History.is_available(self, rule: Rule, now: Moment) -> Bool {
   any response in rule.pool { @may_say(rule, response, now) }
 }
 
-// Of the rule's pool, this response was said last, and the rule could give another instead.
+// Of the rule's pool, this response was said last, and the rule could give another instead. Only a
+// damaged save has two responses with one turn, and then `latest` settles the tie.
 internal spec fn History.is_needless_repeat(
   self,
   rule: Rule,
   response: Response,
   now: Moment,
 ) -> Bool {
-  @was_said_last(rule, response)
+  (@was_said_last(rule, response) or @latest(rule) == response)
     and any other in rule.pool { other != response and @may_say(rule, other, now) }
 }
 
@@ -114,7 +115,10 @@ internal fn History.choices(self, rule: Rule, now: Moment) -> List<Response> {
   claim every response in result { rule.pool.has(response) and @may_say(rule, response, now) }
   claim result.is_empty() == not @is_available(rule, now)
   claim if rule.pool.all_distinct(each => each.id) {
-    every response in result { not @is_needless_repeat(rule, response, now) }
+    every response in rule.pool {
+      result.has(response)
+        == (@may_say(rule, response, now) and not @is_needless_repeat(rule, response, now))
+    }
   }
 
   var choices = @sayable(rule, now)
@@ -238,6 +242,10 @@ internal fn History.is_used_up(self, rule: Rule) -> Bool {
 
 // The response of this pool that was said most recently, if any has been.
 fn History.latest(self, rule: Rule) -> read Response? {
+  claim if result is some(found) {
+    @has_said(found.id) and every other in rule.pool { @last_turn(other) <= @last_turn(found) }
+  }
+
   latest = try rule.pool.max_by(response => @last_turn(response))
   if @last_turn(latest) > 0 { latest } else { none }
 }

@@ -175,11 +175,11 @@ pub fn Picker.group_opens_at(self, group_name: Str, now: Moment) -> Moment? {
 // in its rule's groups, changes the remembered facts and queues its follow-up.
 //
 // A proposal is stale if its rule has spoken since it was made (so it can't be confirmed twice), if
-// its response may no longer be said, or if the follow-up that it answers is no longer due. It's
-// also stale if it was made at a later turn than this memory has reached, as when an earlier save
-// has been loaded since, or if its rule has been edited or has left the book. And it's stale if its
-// rule's required conditions don't hold, on the current facts that it was proposed with and on
-// what's remembered and hasn't faded by `now`, or while a closed group holds its rule back.
+// its rule would no longer offer its response, or if the follow-up that it answers is no longer
+// due. It's also stale if it was made at a later turn than this memory has reached, as when an
+// earlier save has been loaded since, or if its rule has been edited or has left the book. And it's
+// stale if its rule's required conditions don't hold, on the current facts that it was proposed
+// with and on what's remembered and hasn't faded by `now`, or while a closed group holds it back.
 pub fn Picker.confirm(edit self, proposal: Proposal, now: Moment) fails Refusal {
   claim if fails { identical(self, old self) }
 
@@ -277,7 +277,7 @@ pub fn Picker.confirm(edit self, proposal: Proposal, now: Moment) fails Refusal 
   if @memory.history.has_spoken_since(rule, proposal.made_after) { fail :stale }
   if not proposal.still_applies(@memory.recall(now)) { fail :stale }
   if @is_held_back(rule, now) { fail :stale }
-  if not @memory.history.sayable(rule, now).has(response) { fail :stale }
+  if not @memory.history.choices(rule, now).has(response) { fail :stale }
   if proposal.answers is some(pending) {
     if not @memory.follow_ups.has(pending) or not pending.is_due(now) { fail :stale }
   }
