@@ -35,6 +35,22 @@ test "an optional fact can lift a rule over another" {
   expect picker.ranking(["rain", "night"]) == ["owl", "rain"]
 }
 
+test "a condition may be both required and optional, and two optional ones may test one fact" {
+  both = Rule {
+    ..rule("a"),
+    required: [:present("rain")],
+    optional: [Preference { when: :present("rain") }],
+  }
+
+  bounds = Rule {
+    ..rule("a"),
+    optional: [50, 10].map(high => Preference { when: :at_most("health", high) }),
+  }
+
+  facts: Facts = Map.of_pairs([("rain", :flag(true)), ("health", :number(5))])
+  expect picker_of([each(both, bounds)]).propose("idle", facts, at(0s), 0)?.best.fit == 2
+}
+
 test "nothing is proposed if no rule applies" {
   picker = picker_of([Rule { ..rule("rain"), required: [:present("rain")] }])
   expect picker.ranking([]).is_empty()

@@ -94,6 +94,13 @@ test "a condition that can never hold is a mistake" {
     == `the rule "b" has a condition on "x" that can never hold`
 }
 
+test "an optional condition can't be listed twice, whatever the weights" {
+  rain = Preference { when: :present("rain") }
+  pasted = Rule { ..rule("b"), optional: [rain, Preference { ..rain, weight: each(1, 2) }] }
+  expect complaint([rule("a"), pasted])
+    == `the rule "b" lists the same optional condition on "rain" twice`
+}
+
 test "conditions that only contradict one another are accepted" {
   expect complaint([Rule { ..rule("a"), required: [:at_least("x", 5), :at_most("x", 1)] }]) is none
 }

@@ -84,6 +84,13 @@ test "a condition in JSON that can never hold is refused" {
   }
 }
 
+test "an optional condition that's listed twice in JSON is refused" {
+  rain = `{"when": {"present": "rain"}}`
+  again: Str = each(rain, `{"when": {"present": "rain"}, "weight": 2}`)
+  pasted = rules_json.replace(`"optional": [`, "\"optional\": [{rain}, {again}, ")
+  expect Rulebook.from_json(pasted) fails InvalidRule { rule: "greet", .. }
+}
+
 test "a damaged memory is refused" {
   saved = greeted(Moment.epoch()).memory.to_json()
   damaged: Text =
