@@ -262,6 +262,7 @@ spec fn has_valid_groups(rules: [Rule], groups: [Group]) -> Bool {
 internal spec fn is_well_formed(rule: Rule) -> Bool {
   not rule.pool.is_empty()
     and rule.required.all_distinct(condition => condition)
+    and rule.optional.all_distinct(preference => preference.when)
     and rule.pool.all_distinct(response => response.id)
     and rule.remember.all_distinct(change => change.target())
 }
