@@ -23,7 +23,7 @@ None.
 14. A fact that's remembered for a while is there until its time is up, and missing from then on,
     unless a rule changes it.
 15. If I don't use `remember_for`, I build my books as before, and get the same proposals for the
-    same rolls, except as 16 requires.
+    same rolls, except as 16 requires, or if a rule lists an optional condition twice.
 16. No rule is offered or confirmed with the response of its pool that was said last, while it could
     give another.
 
@@ -70,6 +70,9 @@ None.
   required or optional condition that can never hold. In JSON it also refuses an unknown field.
   Weights and lengths of time can't be negative, and a `remember_for` is above 0. One on a rule that
   sets and adds nothing is accepted, and does nothing.
+- It refuses a rule that lists one optional condition twice, whatever the weights, but accepts one
+  that's both required and optional. Conditions are compared as they're written, so two `one_of`s
+  with their values in different orders aren't the same.
 - It also refuses two groups with one name, and a rule that lists an unknown group or lists one
   twice. A limit's count is from 1 to 100, and its window is above 0. It accepts an unused group,
   and an urgent rule with no groups.

@@ -1,6 +1,7 @@
 // Rules and their groups, checked for mistakes, and indexed by occasion and by response.
 
 import json { Json }
+import ./facts { Condition }
 import ./groups { Group }
 import ./rules { FollowUp, Response, Rule }
 
@@ -17,6 +18,7 @@ pub type Mistake =
   | unknown_group(group: Text)
   | duplicate_group(group: Text)
   | duplicate_group_name(group: Text)
+  | duplicate_preference(fact: Text)
 
 // `rule` is empty for `:duplicate_group_name`, which is no rule's mistake. A failure type of its
 // own would break callers that use no groups, and list or match on what a rulebook can fail with.
@@ -27,6 +29,7 @@ InvalidRule is Shown {
     reason: Text = match @mistake {
       :duplicate_name => "has the same name as an earlier rule"
       :duplicate_condition => "requires the same condition twice"
+      :duplicate_preference(fact) => "lists the same optional condition on \"{fact}\" twice"
       :empty_pool => "has no responses"
       :duplicate_response(id) => "lists the response \"{id}\" twice"
       :conflicting_response(id) => "defines the response \"{id}\" differently from an earlier rule"
@@ -439,8 +442,17 @@ fn Checker.find_mistake(edit self, rule: Rule) -> Mistake? {
     if not condition.can_hold() { return :impossible_condition(condition.subject()) }
   }
 
-  for preference in rule.optional {
-    if not preference.when.can_hold() { return :impossible_condition(preference.when.subject()) }
+  var preferred = Set<Condition>()
+  for at, preference in rule.optional {
+    invariant every condition: Condition {
+      preferred.has(condition) == any done in rule.optional[..at] { done.when == condition }
+    }
+
+    invariant rule.optional[..at].all_distinct(each => each.when)
+
+    condition = preference.when
+    if not condition.can_hold() { return :impossible_condition(condition.subject()) }
+    if not preferred.add(condition) { return :duplicate_preference(condition.subject()) }
   }
 
   none
