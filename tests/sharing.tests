@@ -1,6 +1,6 @@
 // Rules that share a pool, as a caller sees them.
 
-import remarks { Facts, FollowUp, Picker, Proposal, Response, Rule, Rulebook }
+import remarks { Facts, FollowUp, Memory, Picker, Proposal, Response, Rule, Rulebook }
 
 fn at(elapsed: Duration) -> Moment { Moment.epoch() + elapsed }
 
@@ -89,4 +89,70 @@ test "a repeat is stale from the instant that another response has cooled down" 
   expect repeat.best.response.id == "x"
   expect picker.confirm(repeat, at(10s)) fails :stale
   expect picker.confirm(repeat, at(9.999s)) succeeds
+}
+
+fn switch_to(edit picker: Picker, rules: [Rule], is_saved: Bool = false) {
+  memory = if is_saved { Memory.from_json(picker.memory.to_json()) } else { picker.memory }
+  picker = Picker.new(Rulebook.new(rules), memory)
+}
+
+// A is in its second round, and only y is left.
+fn after_five_turns(rules: [Rule]) -> Picker {
+  var picker = picker_of(rules)
+  expect say(edit picker, "A", [0, 1, 2, 3, 4]) == "yzxzx"
+  picker
+}
+
+test "a rule that's added joins the round of its pool, in whatever order it lists it" {
+  var picker = after_five_turns([rule("A")])
+  switch_to(edit picker, [rule("A"), rule("B", each("xyz", "zyx"))], each(false, true))
+  expect proposed(picker, "B") == "y"
+
+  say_letter(edit picker, "B", "y")
+  expect proposed(picker, "A") == "xz" and proposed(picker, "B") == "xz"
+  say_letter(edit picker, "A", "x")
+  expect proposed(picker, "B") == "yz"
+}
+
+test "a rule that's renamed goes on with the round" {
+  var picker = after_five_turns([rule("A")])
+  switch_to(edit picker, [rule("B")], each(false, true))
+  expect proposed(picker, "B") == "y"
+}
+
+test "a rule that's brought back joins the round that began while it was away" {
+  var picker = picker_of([rule("A"), rule("B")])
+  expect say(edit picker, each("A", "B"), [0, 1, 2]) == "yzx"
+  switch_to(edit picker, [rule("A")])
+  expect say(edit picker, "A", [3, 4]) == "zx"
+  switch_to(edit picker, [rule("A"), rule("B")], each(false, true))
+  expect proposed(picker, "B") == "y"
+}
+
+test "a rule whose pool is edited goes on with its round" {
+  var picker = after_five_turns([rule("A")])
+  switch_to(edit picker, [rule("A", "xyzw")], each(false, true))
+  expect proposed(picker, "A") == "wy"
+}
+
+test "pools that only overlap each go by their own" {
+  var picker = picker_of([rule("A"), rule("C", "x")])
+  expect say(edit picker, "C", [0, 1, 2]) == "xxx"
+}
+
+// What the five turns left with A and B in the book, before saves had pools.
+const older_save = """
+  \{"facts": \{},
+   "history": \{"turn": 5,
+     "responses": \{"y": \{"turn": 1, "at": "1970-01-01T00:00:00.000Z"},
+       "z": \{"turn": 4, "at": "1970-01-01T00:00:00.000Z"},
+       "x": \{"turn": 5, "at": "1970-01-01T00:00:00.000Z"}},
+     "rules": \{"A": \{"turn": 5, "at": "1970-01-01T00:00:00.000Z", "round_start": 4}},
+     "shared_starts": \{"B": 4}, "groups": \{}},
+   "follow_ups": [], "fades": \{}}
+  """
+
+test "the rules of an older save go on with their round" {
+  picker = Picker.new(Rulebook.new([rule("A"), rule("B")]), Memory.from_json(older_save))
+  expect proposed(picker, each("A", "B")) == "y"
 }
