@@ -16,6 +16,8 @@ type Model {
   groups: List<Group> = [],
   log: List<Said> = [],
   dealt: Map<Text, List<Text>> = Map(),  // By rule, the responses said since its pool was refilled.
+  earlier_rules: List<Rule> = [],  // Those of the latest picker.
+  refills: Map<List<Text>, Int> = Map(),  // By a pool's ids, how much was said before its round.
   remembered: Facts = Map(),
   ends: Map<Text, Moment?> = Map(),  // By fact, as the last rule to set or add to it decided.
   waiting: List<Waiting> = [],
@@ -52,6 +54,35 @@ fn Model.is_gone(self, response: Response) -> Bool {
 fn Model.undealt(self, rule: Rule) -> List<Response> {
   dealt: List<Text> = @dealt.get(rule.name) else @log.map(said => said.response)
   rule.pool.filter(response => not @is_gone(response) and not dealt.has(response.id))
+}
+
+fn ids_of(rule: Rule) -> List<Text> { rule.pool.map(response => response.id).sorted() }
+
+fn Model.has_round(self, rule: Rule) -> Bool { @log.any(said => ids_of(rule).has(said.response)) }
+
+// How much had been said when the last of these rules to have this pool began its round.
+fn Model.last_refill(self, rules: [Rule], ids: [Text]) -> Int? {
+  sharers = rules.filter(rule => ids_of(rule) == ids)
+  sharers.map(rule => @log.size - (@dealt.get(rule.name)?.size else @log.size)).max()
+}
+
+// Makes a picker with the model's rules. Each that's new to the book joins its pool's round.
+fn Model.new_picker(edit self, memory: Memory) -> Picker {
+  earlier = @earlier_rules.filter(rule => @has_round(rule))
+  for rule in earlier {
+    @refills[ids_of(rule)] = @last_refill(earlier, ids_of(rule)) else panic("it has its own pool")
+  }
+
+  staying = @rules.filter(rule => earlier.any(each => each.name == rule.name))
+  for rule in @rules.filter(rule => @has_round(rule) and not staying.has(rule)) {
+    ids = ids_of(rule)
+    refill = @last_refill(staying, ids) else @refills.get(ids) else @last_refill(@rules, ids)
+    @dealt[rule.name] =
+      @log[(refill else panic("it has its own pool"))..].map(said => said.response)
+  }
+
+  @earlier_rules = @rules
+  Picker.new(Rulebook.new(@rules, @groups), memory)
 }
 
 fn Said.blocks(self, once: Bool, cooldown: Duration, now: Moment) -> Bool {
@@ -289,7 +320,7 @@ fn some_rules(edit rng: Rng) -> List<Rule> {
 // A new book reuses the old one's names and ids, so even that meets what's in the memory.
 fn edit_rules(edit rules: List<Rule>, edit rng: Rng) {
   at = rng.below(rules.size)
-  match rng.below(5) {
+  match rng.below(8) {
     0 => rules = some_rules(edit rng)
     1 => rules.truncate(max(3, rules.size - 1))  // The first three answer every follow-up.
     2 => {
@@ -300,6 +331,12 @@ fn edit_rules(edit rules: List<Rule>, edit rng: Rng) {
       borrowed = rules[rng.below(rules.size)].pool[0]
       rules[at].pool.push_unique(borrowed)
       if rules[at].pool.size > 1 and rng.chance(0.5) { _ = rules[at].pool.remove(0) }
+    }
+    4 => rules[at].pool = rules[rng.below(rules.size)].pool.reversed()
+    5 | 6 => {
+      renamed = Rule { ..rules[at], name: "rule {rng.below(16)}" }
+      if rules.any(rule => rule.name == renamed.name) { return }
+      if rng.chance(0.5) { rules[at] = renamed } else { rules.push(renamed) }
     }
     else => {
       newer = some_response(edit rng, rng.below(12))
@@ -388,7 +425,7 @@ test "a picker agrees with the model" (seed: Int) {
   var model = Model { rules: some_rules(edit rng) }
   if has_groups { model.edit_groups(edit rng) }
   if has_fading { model.edit_lifetimes(edit rng) }
-  var picker = Picker.new(Rulebook.new(model.rules, model.groups))
+  var picker = model.new_picker(Memory.new())
   var saved_model = copy model, saved = picker.memory.to_json()
   for _ in 0..120 {
     now += (rng.below(4) - 1) * 1s  // Sometimes the clock goes back.
@@ -400,22 +437,22 @@ test "a picker agrees with the model" (seed: Int) {
 
     if rng.chance(disruption) {
       edit_rules(edit model.rules, edit rng)
-      picker = Picker.new(Rulebook.new(model.rules, model.groups), picker.memory)
+      picker = model.new_picker(picker.memory)
     }
 
     if has_groups and rng.chance(disruption * 2.0) {
       model.edit_groups(edit rng)
-      picker = Picker.new(Rulebook.new(model.rules, model.groups), picker.memory)
+      picker = model.new_picker(picker.memory)
     }
 
     if has_fading and rng.chance(disruption * 2.0) {
       model.edit_lifetimes(edit rng)
-      picker = Picker.new(Rulebook.new(model.rules, model.groups), picker.memory)
+      picker = model.new_picker(picker.memory)
     }
 
     if rng.chance(disruption / 3.0) {
       model = Model { ..saved_model, rules: model.rules, groups: model.groups }
-      picker = Picker.new(picker.book, Memory.from_json(saved))
+      picker = model.new_picker(Memory.from_json(saved))
     }
 
     if checked_offer(picker, model, now, edit rng) is some(offer) { offers.push(offer) }

@@ -1,5 +1,6 @@
 // Rules that share a pool, as a caller sees them.
 
+import random { Rng }
 import remarks { Facts, FollowUp, Memory, Picker, Proposal, Response, Rule, Rulebook }
 
 fn at(elapsed: Duration) -> Moment { Moment.epoch() + elapsed }
@@ -155,4 +156,41 @@ const older_save = """
 test "the rules of an older save go on with their round" {
   picker = Picker.new(Rulebook.new([rule("A"), rule("B")]), Memory.from_json(older_save))
   expect proposed(picker, each("A", "B")) == "y"
+}
+
+// Up to three rules with these letters, each in its own order, and one whose pool only overlaps.
+fn some_cast(edit rng: Rng, letters: Str) -> List<Rule> {
+  var rules = rng.sample(["A", "B", "C", "D", "E"], rng.below(4)).map(name => rule(name, letters))
+  for edit each in rules { rng.shuffle(edit each.pool) }
+  rules + [rule("other", "xq")]
+}
+
+test "a pool is used up before a line repeats, however its rules come and go" (seed: Int) {
+  var rng = random.new(seed), letters = "xyz", heard = Set<Text>()
+  var rules = some_cast(edit rng, letters), picker = picker_of(rules)
+  for _ in 0..100 {
+    if rng.chance(0.3) {
+      var cast = some_cast(edit rng, letters)
+
+      // The pool may grow too, so long as one of its rules stays in the book.
+      has_stayer = cast.any(new => new.name != "other" and rules.any(each => each.name == new.name))
+      if has_stayer and letters.size < 6 and rng.chance(0.2) {
+        id = "{letters.size}"
+        letters.add(id)
+        for edit each in cast {
+          if each.name != "other" { each.pool.push(Response { id, text: "" }) }
+        }
+      }
+
+      rules = cast
+      switch_to(edit picker, rules, rng.chance(0.5))
+    } else if rules.size > 1 {
+      name = rules[rng.below(rules.size)].name
+      letter = say(edit picker, name, [rng.below(1000)])
+      if letter == "q" { continue }
+      if heard.size == letters.size { heard.clear() }
+      expect name == "other" or not heard.has(letter)
+      heard.add(letter)
+    }
+  }
 }
