@@ -1,13 +1,15 @@
 # Notes
 
 ## Open questions
-None.
+- If a rule's pool is edited to match another's, should it join that round? The ticket says that an
+  edited rule goes on with its own, so it does, and the two may then repeat each other's responses.
 
 ## What must always hold
 1. I'm only offered a response whose rule is for this occasion and has all its required facts.
 2. A general rule wins only when every better-fitting one is unavailable, and there's silence only
    when every rule that applies is unavailable.
-3. A pool is used up before any of its responses repeats.
+3. A pool is used up before any of its responses repeats, even if rules with that same pool are
+   added, renamed or brought back.
 4. A one-time response or rule never returns.
 5. Nothing is said again while it's cooling down.
 6. A proposal that isn't confirmed changes nothing, and nor does a confirmation that's refused.
@@ -37,7 +39,7 @@ None.
 - A proposal that's stale because its response was said last can be confirmed once another of its
   pool has been said, if the response is still available.
 - A pool that's used up is refilled when any rule next says one of its responses, and that one
-  counts as dealt. So rules that have always had the same pool use it up together.
+  counts as dealt. A pool that no rule in the book has keeps its round, and isn't refilled.
 - If the clock goes back, cooldowns and follow-ups wait for it to catch up. What has no cooldown
   stays available.
 - A cooldown is over at the instant that it ends. Bounds include their ends, and so does a patience.

@@ -2,6 +2,7 @@
 
 import json { Json }
 import ./groups { max_count }
+import ./rulebook { Rulebook }
 import ./rules { Response, Rule, Span }
 
 // Confirmations are numbered from 1, and 0 stands for the time before the first.
@@ -19,16 +20,24 @@ pub type History {
   rules: Map<Text, RuleUse>,
 
   // By rule, the start of the latest round that another rule began, with a response that they
-  // share. Older saves don't have this.
+  // share, or that it has joined. Older saves don't have this.
   shared_starts: Map<Text, Turn> = Map(),
 
   // By group, the times of its latest confirmations, in the order of confirming. That's as many as
   // any limit can ask for, since the group's own may be edited. Older saves don't have this.
   groups: Map<Text, List<Moment>> = Map(),
+
+  // The names of the book's rules that list a response that has been said. In the next book, that
+  // tells a rule that has stayed from one that's new or back. Older saves don't have this.
+  members: Set<Text> = Set(),
+
+  // By a pool's ids, the start of the round that a rule would join. Older saves don't have this.
+  pool_starts: Map<List<Text>, Turn> = Map(),
 }
   claim every _, use in @responses { 1 <= use.turn <= @turn }
   claim every _, use in @rules { 1 <= use.round_start <= use.turn <= @turn }
   claim every _, start in @shared_starts { 1 <= start <= @turn }
+  claim every _, start in @pool_starts { 1 <= start <= @turn }
   claim every _, uses in @groups { 1 <= uses.size <= max_count }
 
 pub History is Json
@@ -101,11 +110,12 @@ internal fn History.sayable(self, rule: Rule, now: Moment) -> List<Response> {
   if rule.once and @has_spoken(rule.name) { return [] }
   if is_cooling(@last_spoken(rule.name), rule.cooldown, now) { return [] }
 
+  start = @round_start(rule)
   is_new_round = @is_used_up(rule)
   rule.pool.filter(response => {
     not @is_spent(response)
       and not is_cooling(@last_said(response.id), response.cooldown, now)
-      and (is_new_round or not @is_used(rule, response))
+      and (is_new_round or @last_turn(response) < start)
   })
 }
 
@@ -147,18 +157,23 @@ internal fn History.record(
 
   turn = @turn + 1
   round_start = if @is_used_up(rule) { turn } else { @round_start(rule) }
-  refilled = sharers.filter(other => other.name != rule.name and @is_used_up(other.value))
+  refilled = sharers.filter(other => @is_used_up(other.value))
   @turn = turn
+  if not @has_said(response.id) {
+    @enroll(sharers.filter(other => not @members.has(other.name)))
+  }
+
   for at, other in refilled {
     invariant every name: Text {
-      if any done in refilled[..at] { done.name == name } {
+      if name != rule.name and any done in refilled[..at] { done.name == name } {
         @shared_starts.get(name) == turn
       } else {
         @shared_starts.get(name) == (old @shared_starts).get(name)
       }
     }
 
-    @shared_starts[other.name] = turn
+    if other.name != rule.name { @shared_starts[other.name] = turn }
+    @pool_starts[other.pool_ids()] = turn
   }
 
   @rules[rule.name] = RuleUse { turn, at: now, round_start }
@@ -170,6 +185,58 @@ internal fn History.record(
     if uses.size == max_count { _ = uses.remove(0) }
     uses.push(now)
   }
+}
+
+// Has each rule that's new to the book, or back in it, join the round of its pool. The rules that
+// stay go on with their own, which is then their pool's, even if they've been edited.
+internal fn History.join_rounds(edit self, book: Rulebook) {
+  rules = @rules_with_a_round(book)
+  staying = rules.filter(rule => @members.has(rule.name))
+  joining = rules.filter(rule => not @members.has(rule.name))
+
+  @members = Set.of(staying.map(rule => rule.name))
+  for ids, start in @latest_starts(staying) { @pool_starts[ids] = start }
+  @enroll(joining)
+  for rule in joining {
+    start = @pool_starts.get(rule.pool_ids()) else panic("it has been enrolled")
+    if start != @round_start(rule) { @set_round_start(rule, start) }
+  }
+}
+
+// The book's rules that list a response that has been said.
+fn History.rules_with_a_round(self, book: Rulebook) -> List<Frozen<Rule>> {
+  var names = Set<Text>(), found = List<Frozen<Rule>>()
+  for id, _ in @responses {
+    for rule in book.rules_listing(id) {
+      if names.add(rule.name) { found.push(rule) }
+    }
+  }
+
+  found
+}
+
+// Makes these rules members. A pool that has no round yet takes theirs.
+fn History.enroll(edit self, rules: [Frozen<Rule>]) {
+  for rule in rules { @members.add(rule.name) }
+  for ids, start in @latest_starts(rules) {
+    if not @pool_starts.has(ids) { @pool_starts[ids] = start }
+  }
+}
+
+// By pool, the start of the round that began last, of those that these rules are in.
+fn History.latest_starts(self, rules: [Frozen<Rule>]) -> Map<List<Text>, Turn> {
+  var starts = Map<List<Text>, Turn>()
+  for rule in rules {
+    edit start = starts.get_or_insert(rule.pool_ids(), 1)
+    start = max(start, @round_start(rule))
+  }
+
+  starts
+}
+
+fn History.set_round_start(edit self, rule: Rule, start: Turn) {
+  @shared_starts[rule.name] = start
+  if edit @rules.get(rule.name) is some(use) { use.round_start = min(use.round_start, start) }
 }
 
 // Each of these groups has one more use, and keeps its latest 100. The others are as they were.
@@ -237,7 +304,8 @@ internal fn History.is_used(self, rule: Rule, response: Response) -> Bool {
 fn History.is_spent(self, response: Response) -> Bool { response.once and @has_said(response.id) }
 
 internal fn History.is_used_up(self, rule: Rule) -> Bool {
-  rule.pool.all(response => @is_used(rule, response) or @is_spent(response))
+  start = @round_start(rule)
+  rule.pool.all(response => @last_turn(response) >= start or @is_spent(response))
 }
 
 // The response of this pool that was said most recently, if any has been.

@@ -4,6 +4,7 @@ import json { Json }
 import ./facts { Facts, Fades, Remembered, are_made }
 import ./follow_ups { Pending, without }
 import ./history { History }
+import ./rulebook { Rulebook }
 import ./rules { Response, Rule, Span }
 
 // Only `fades` has a default, so that a damaged save can't be read as if nothing had been said.
@@ -39,6 +40,8 @@ data SavedFollowUp { delay: Span }
 internal fn Memory.recall(self, now: Moment) -> Remembered {
   Remembered { facts: @facts, fades: @fades, now }
 }
+
+internal fn Memory.join_rounds(edit self, book: Rulebook) { @history.join_rounds(book) }
 
 internal fn Memory.record(
   edit self,

@@ -52,8 +52,12 @@ Refusal is Shown {
 
 pub type Picker { pub readonly book: Rulebook, pub readonly memory: Memory }
 
+// The memory may be from another book. A rule that has been added, renamed or brought back since
+// then joins the round of its pool.
 pub fn Picker.new(take book: Rulebook, take memory: Memory = Memory.new()) -> Picker {
-  Picker { book, memory }
+  var joined = memory
+  joined.join_rounds(book)
+  Picker { book, memory: joined }
 }
 
 // Proposes the best available response, or none if there isn't one. `roll` is any random number,

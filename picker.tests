@@ -307,9 +307,10 @@ test "adding to what an earlier rulebook left as a text or a flag is refused" {
 
   book = Rulebook.new([Rule { ..rule("b"), remember: [:set("y", value), :add("x", 1)] }])
   var picker = Picker.new(book, earlier.memory)
+  before = picker.memory
   expect picker.confirm(Picker.new(book).offer(), at(0s)) fails :cannot_add("x")
   expect picker.say() == "-"
-  expect picker.memory == earlier.memory
+  expect picker.memory == before and before.facts == earlier.memory.facts
 }
 
 test "a rule that couldn't add comes back once another forgets the fact" {

@@ -38,6 +38,13 @@ pub data Rule is Json {
   urgent: Bool = false,  // Closed groups don't hold it back, but it still counts in them.
 }
 
+// What a pool is known by, whichever rule has it and in whatever order.
+internal fn Rule.pool_ids(self) -> List<Text> {
+  var ids = @pool.map(response => response.id)
+  ids.sort()
+  ids
+}
+
 internal fn Rule.applies(self, facts: Known) -> Bool {
   claim result == every condition in @required { condition.holds(facts) }
 

@@ -109,7 +109,8 @@ const greeted_json = """
   """
 
 test "an existing save is read" {
-  expect Memory.from_json(greeted_json) == greeted(Moment.epoch()).memory
+  picker = greeted(Moment.epoch())
+  expect Picker.new(picker.book, Memory.from_json(greeted_json)).memory == picker.memory
 }
 
 test "a memory that has lost a field is refused" {
@@ -212,6 +213,8 @@ test "only the losses that README.md lists go unnoticed" {
     "history.rules.greet",
     "history.rules.warn",
     "history.shared_starts",
+    "history.members",
+    "history.pool_starts",
     "history.groups",
     "history.groups.voice",
     "follow_ups.0.follow_up.patience",
@@ -242,6 +245,12 @@ test "a round that another rule began is saved, and can't begin at an impossible
 
   expect restarted(picker).memory == picker.memory
   damaged = picker.memory.to_json().replace(`"quiet":2`, each(`"quiet":0`, `"quiet":3`))
+  expect Memory.from_json(damaged) fails json.Error { .. }
+}
+
+test "a pool's round can't begin at an impossible turn" {
+  saved = greeted(Moment.epoch()).memory.to_json()
+  damaged = saved.replace(`["welcome"],1`, each(`["welcome"],0`, `["welcome"],2`))
   expect Memory.from_json(damaged) fails json.Error { .. }
 }
 

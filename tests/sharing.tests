@@ -194,3 +194,45 @@ test "a pool is used up before a line repeats, however its rules come and go" (s
     }
   }
 }
+
+test "a rule joins the round of a pool that's edited as it's added or brought back" {
+  var picker = picker_of([rule("A"), rule("B")])
+  expect say(edit picker, "B", [0, 1, 2]) == "yzx"
+  switch_to(edit picker, [rule("A")])
+  expect say(edit picker, "A", [3, 4]) == "zx"
+  switch_to(edit picker, ["A", "B", "C"].map(name => rule(name, "xyzw")), each(false, true))
+  expect proposed(picker, each("A", "B", "C")) == "wy"
+}
+
+test "a rule's own once and cooldown go by its name, and not by its pool" {
+  resting = each(Rule { ..rule("A"), once: true }, Rule { ..rule("A"), cooldown: 10s })
+  var picker = picker_of([resting])
+  expect say(edit picker, "A", [0]) == "y"
+  switch_to(edit picker, [Rule { ..resting, name: "B", occasion: "B" }])
+  expect proposed(picker, "B") == "xz"
+  switch_to(edit picker, [resting])
+  expect picker.propose("A", Facts(), at(0s), 0) is none
+}
+
+test "a rule that's given another's pool keeps its own round, and a third joins the later one" {
+  var picker = after_five_turns([rule("A"), rule("B", "xyzw")])
+  switch_to(edit picker, [rule("A"), rule("B"), rule("C")], each(false, true))
+  expect ["A", "B", "C"].map(name => proposed(picker, name)) == ["y", "yz", "y"]
+}
+
+test "a renamed rule whose pool is edited too counts all that has ever been said as dealt" {
+  (letters, expected) = each(("xyzw", "w"), ("yz", "y"))
+  var picker = after_five_turns([rule("A")])
+  switch_to(edit picker, [rule("B", letters)])
+  expect proposed(picker, "B") == expected
+}
+
+test "an older save gives a pool its round once it's loaded with a rule that it names" {
+  memory = Memory.from_json(older_save)
+  expect proposed(Picker.new(Rulebook.new([rule("C")]), memory), "C") == "yz"
+
+  var picker = Picker.new(Rulebook.new([rule("C"), rule("A")]), memory)
+  expect proposed(picker, "C") == "y"
+  switch_to(edit picker, [rule("D")], each(false, true))
+  expect proposed(picker, "D") == "y"
+}
