@@ -57,6 +57,7 @@ internal fn Memory.record(
 
   claim @history.adds_use(old @history, rule, response, now)
   claim @history.begins_shared_rounds(old @history, rule, sharers)
+  claim @history.tracks_pools(old @history, response, sharers)
   claim @history.counts_in_groups(old @history, rule.groups, now)
   claim are_made(rule.remember, rule.remember_for, (old self).recall(now), @recall(now))
 

@@ -51,10 +51,19 @@ Refusal is Shown {
 }
 
 pub type Picker { pub readonly book: Rulebook, pub readonly memory: Memory }
+  claim @memory.history.knows_members(@book)
 
 // The memory may be from another book. A rule that has been added, renamed or brought back since
 // then joins the round of its pool.
 pub fn Picker.new(take book: Rulebook, take memory: Memory = Memory.new()) -> Picker {
+  claim identical(result.book, book)
+  claim result.memory.history.joins_rounds(memory.history, book)
+
+  // Nothing else that's remembered changes.
+  claim result.memory.history.has_same_uses(memory.history)
+  claim result.memory.follow_ups == memory.follow_ups
+  claim every now: Moment { identical(result.memory.recall(now), memory.recall(now)) }
+
   var joined = memory
   joined.join_rounds(book)
   Picker { book, memory: joined }
@@ -231,6 +240,14 @@ pub fn Picker.confirm(edit self, proposal: Proposal, now: Moment) fails Refusal 
     @memory.history.begins_shared_rounds(
       old @memory.history,
       proposal.best.rule.value,
+      @book.rules_listing(proposal.best.response.id),
+    )
+  }
+
+  claim if succeeds {
+    @memory.history.tracks_pools(
+      old @memory.history,
+      proposal.best.response,
       @book.rules_listing(proposal.best.response.id),
     )
   }

@@ -4,9 +4,12 @@
 // that are stale or from another rulebook, and a clock that goes back. The rules may be edited
 // between any two calls.
 
+part proofs/sharing
+
 import ./facts { Change, Facts, Known, are_made, is_unchanged }
 import ./follow_ups { Pending }
 import ./groups { Group }
+import ./history { History, Turn }
 import ./memory { Memory }
 import ./picker { Picker, Proposal, Refusal }
 import ./rulebook { Rulebook }
@@ -34,6 +37,13 @@ fn run(edit picker: Picker, step: Step) -> Confirmation? {
         best.rule.value,
         picker.book.rules_listing(best.response.id),
       )
+      and picker.memory.history.tracks_pools(
+        before,
+        best.response,
+        picker.book.rules_listing(best.response.id),
+      )
+  } else if step is :switch_to(book) {
+    picker.memory.history.has_same_uses(before) and picker.memory.history.joins_rounds(before, book)
   } else {
     identical(picker.memory.history, before)
   }
@@ -192,53 +202,18 @@ pub fn is_offered_too_soon(
   said.once or (said.cooldown > 0s and later.at - last_said < said.cooldown)
 }
 
-// A rule never gets more than one use ahead with one response while it neglects another of its
-// pool, unless that one is spent. This counts how often the rule gives `favored`, and how often any
-// rule gives `neglected`.
-pub fn count_uses(
-  take book: Rulebook,
-  rule: Frozen<Rule>,
-  favored: Response,
-  neglected: Response,
-  steps: [Step],
-) -> (Int, Int) {
-  require rule.pool.has(favored) and rule.pool.has(neglected)
+// A rule that's in both books, unedited, keeps its round.
+proof fn staying_keeps_round(picker: Picker, next: Picker, rule: Frozen<Rule>) {
+  spec before = picker.memory.history
+  spec after = next.memory.history
 
-  // This rule may leave the book and come back, but no other goes by its name.
-  proved require book.has_no_namesake(rule)
-  proved require every step in steps {
-    if step is :switch_to(next) { next.has_no_namesake(rule) }
-  }
+  require picker.book.has(rule) and next.book.has(rule)
+  require after.has_same_uses(before) and after.joins_rounds(before, next.book)
 
-  claim result.0 <= result.1 + 1 or (neglected.once and result.1 > 0)
+  claim after.round_start(rule.name) == before.round_start(rule.name)
 
-  var picker = Picker.new(book), favored_uses = 0, neglected_uses = 0
-  for done, step in steps {
-    invariant picker.book.has_no_namesake(rule)
-    invariant 0 <= favored_uses <= done and 0 <= neglected_uses <= done
-    invariant picker.memory.history.has_said(neglected.id) == (neglected_uses > 0)
-
-    // Leaving out the round that's under way, `favored` isn't ahead at all.
-    invariant (neglected.once and neglected_uses > 0)
-      or favored_uses - uses_this_round(picker, rule.value, favored)
-        <= neglected_uses - uses_this_round(picker, rule.value, neglected)
-
-    next = run(edit picker, step) else continue
-    best = next.proposal.best
-    prove best.rule.name != rule.name or best.rule == rule
-    prove every other in picker.book.rules_listing(best.response.id) {
-      other.name != rule.name or other == rule
-    }
-
-    if best.rule.name == rule.name and best.response.id == favored.id { favored_uses += 1 }
-    if best.response.id == neglected.id { neglected_uses += 1 }
-  }
-
-  (favored_uses, neglected_uses)
-}
-
-spec fn uses_this_round(picker: Picker, rule: Rule, response: Response) -> Int {
-  if picker.memory.history.is_used(rule, response) { 1 } else { 0 }
+  before.said_makes_member(picker.book, rule)
+  after.said_makes_member(next.book, rule)
 }
 
 // A listener ticks off each response of a rule's pool, whichever rule says it, and starts again
@@ -261,16 +236,24 @@ pub fn repeats_too_soon(take book: Rulebook, rule: Frozen<Rule>, steps: [Step]) 
     }
 
     spec before = picker.memory.history
-    next = run(edit picker, step) else continue
+    spec earlier = picker
+    next = run(edit picker, step) else {
+      if step is :switch_to(_) {
+        proof staying_keeps_round(earlier, picker, rule)
+      }
+
+      continue
+    }
+
     best = next.proposal.best
     proof picker.book.listing_is_exact(rule, best.response.id)
     prove best.rule.name != rule.name or best.rule == rule
-    prove picker.memory.history.round_start(rule.value)
+    prove picker.memory.history.round_start(rule.name)
       == if before.is_used_up(rule.value)
           and any each in rule.pool { each.id == best.response.id } {
             picker.memory.history.turn
           } else {
-            before.round_start(rule.value)
+            before.round_start(rule.name)
           }
 
     if not rule.pool.any(each => each.id == best.response.id) { continue }

@@ -212,12 +212,6 @@ internal fn Rulebook.rules_listing(self, response_id: Str) -> [Frozen<Rule>] {
 
 internal fn Rulebook.has(self, rule: Frozen<Rule>) -> Bool { @rules_for(rule.occasion).has(rule) }
 
-internal spec fn Rulebook.has_no_namesake(self, rule: Frozen<Rule>) -> Bool {
-  every _, rules in @by_occasion.value {
-    every other in rules { other.name != rule.name or other == rule }
-  }
-}
-
 // A rule is among those that list a response exactly when its pool has it, and no other there has
 // its name.
 internal proof fn Rulebook.listing_is_exact(self, rule: Frozen<Rule>, response_id: Str) {
@@ -225,6 +219,14 @@ internal proof fn Rulebook.listing_is_exact(self, rule: Frozen<Rule>, response_i
 
   claim @rules_listing(response_id).has(rule) == any each in rule.pool { each.id == response_id }
   claim every other in @rules_listing(response_id) { other.name != rule.name or other == rule }
+}
+
+internal proof fn Rulebook.names_are_unique(self) {
+  claim every a: Frozen<Rule> {
+    every b: Frozen<Rule> {
+      if @has(a) and @has(b) and a.name == b.name { a == b }
+    }
+  }
 }
 
 // Within a book, an id stands for one response.

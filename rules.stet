@@ -40,6 +40,10 @@ pub data Rule is Json {
 
 // What a pool is known by, whichever rule has it and in whatever order.
 internal fn Rule.pool_ids(self) -> List<Text> {
+  claim every id: Text {
+    result.has(id) == any response in @pool { response.id == id }
+  }
+
   var ids = @pool.map(response => response.id)
   ids.sort()
   ids
