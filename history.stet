@@ -415,8 +415,6 @@ internal proof fn History.said_makes_member(self, book: Rulebook, rule: Frozen<R
   } by {
     book.listing_is_exact(rule, id)
   }
-
-  prove every response in rule.pool { has_rule_named(book.rules_listing(response.id), rule.name) }
 }
 
 internal proof fn History.members_are_in_book(self, book: Rulebook) {
