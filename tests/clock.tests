@@ -1,0 +1,79 @@
+// What README.md says about a game's own clock, and about one that's wrong.
+
+import json { Json }
+import remarks { Facts, FollowUp, Group, Memory, Picker, Response, Rule, Rulebook }
+
+data Save is Json { clock: Moment, memory: Memory }
+
+fn at(elapsed: Duration) -> Moment { Moment.epoch() + elapsed }
+
+// A rule whose occasion and only response have its name.
+fn rule(name: Str) -> Rule {
+  Rule { name, occasion: name, pool: [Response { id: name, text: "" }] }
+}
+
+fn book_with(extra: [Rule] = []) -> Rulebook {
+  warn = Rule {
+    ..rule("warn"),
+    cooldown: 10s,
+    remember: [:set("warned", :flag(true))],
+    remember_for: 30s,
+    follow_up: FollowUp { occasion: "nag", delay: 20s },
+    groups: ["voice"],
+  }
+
+  Rulebook.new([warn, rule("nag"), rule("reply")] + extra, [Group { name: "voice", gap: 5s }])
+}
+
+fn asking(patience: Duration) -> Rule {
+  Rule { ..rule("ask"), follow_up: FollowUp { occasion: "reply", delay: 5s, patience } }
+}
+
+fn say(edit picker: Picker, occasion: Str, now: Moment) {
+  proposal = picker.propose(occasion, Facts(), now, 0) else panic("there should be a response")
+  picker.confirm(proposal, now)
+}
+
+fn follow_up(picker: Picker, now: Moment) -> Text? {
+  picker.propose_follow_up(Facts(), now, 0)?.best.rule.name
+}
+
+fn saved_after_two_hours() -> Save {
+  var picker = Picker.new(book_with())
+  say(edit picker, "warn", at(7200s))
+  json.decode<Save>(json.encode(Save { clock: at(7300s), memory: picker.memory }))
+}
+
+// All that "warn" started at 7,200 waits for the clock to get there.
+fn expect_to_be_waiting(picker: Picker, now: Moment) {
+  expect picker.remembered_facts(now).has("warned")
+  expect picker.group_opens_at("voice", now) == at(7205s)
+  expect picker.propose("warn", Facts(), at(7209s), 0) is none
+  expect follow_up(picker, now) is none and follow_up(picker, at(7220s)) == "nag"
+}
+
+test "a loaded game goes on where it was, if its clock does" {
+  save = saved_after_two_hours()
+  picker = Picker.new(book_with(), save.memory)
+  now = save.clock
+  expect not picker.remembered_facts(now).has("warned")
+  expect picker.group_opens_at("voice", now) == now
+  expect picker.propose("warn", Facts(), now, 0) is not none
+  expect follow_up(picker, now) == "nag"
+}
+
+test "a clock that restarts has to catch up with the save" {
+  expect_to_be_waiting(Picker.new(book_with(), saved_after_two_hours().memory), at(0s))
+}
+
+test "a confirmation with the clock ahead runs from then, and drops what had lapsed by then" {
+  fall = Rule { ..rule("fall"), remember: [:add("falls", 1)], remember_for: 10s }
+  var picker = Picker.new(book_with([asking(30s), fall]))
+  say(edit picker, "ask", at(0s))
+  say(edit picker, "fall", at(0s))
+  expect follow_up(picker, at(5s)) == "reply"
+
+  say(edit picker, "warn", at(7200s))
+  expect_to_be_waiting(picker, at(5s))
+  expect picker.remembered_facts(at(5s)).has("falls")
+}
