@@ -1,7 +1,7 @@
 // What README.md says about a game's own clock, and about one that's wrong.
 
 import json { Json }
-import remarks { Facts, FollowUp, Group, Memory, Picker, Response, Rule, Rulebook }
+import remarks { Facts, FollowUp, Group, Memory, Picker, Response, Rule, Rulebook, Span }
 
 data Save is Json { clock: Moment, memory: Memory }
 
@@ -25,7 +25,7 @@ fn book_with(extra: [Rule] = []) -> Rulebook {
   Rulebook.new([warn, rule("nag"), rule("reply")] + extra, [Group { name: "voice", gap: 5s }])
 }
 
-fn asking(patience: Duration) -> Rule {
+fn asking(patience: Span?) -> Rule {
   Rule { ..rule("ask"), follow_up: FollowUp { occasion: "reply", delay: 5s, patience } }
 }
 
@@ -76,4 +76,14 @@ test "a confirmation with the clock ahead runs from then, and drops what had lap
   say(edit picker, "warn", at(7200s))
   expect_to_be_waiting(picker, at(5s))
   expect picker.remembered_facts(at(5s)).has("falls")
+}
+
+test "a patience of 0 lasts for one instant, and none lasts for good" {
+  (patience, expected) =
+    each<(Span?, [Bool; 4])>((0s, [false, true, false, false]), (none, [false, true, true, true]))
+
+  var picker = Picker.new(book_with([asking(patience)]))
+  say(edit picker, "ask", at(0s))
+  ticks = [4.992s, 5s, 5.008s, 1_000_000s]
+  expect ticks.map(tick => follow_up(picker, at(tick)) == "reply") == expected
 }
