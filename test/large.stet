@@ -35,6 +35,15 @@ fn run(
   per_turn = F64((Clock.monotonic() - loaded).micros()) / F64(turns)
   if Memory.from_json(picker.memory.to_json()) != picker.memory { panic("the save lost something") }
   Console.print("{title}: {loaded - started} to load, {per_turn.to_fixed(1)}us a turn")
+
+  renamed = Rulebook.new(rules.map(rule => Rule { ..rule, name: "new {rule.name}" }), groups)
+  switched = Clock.monotonic()
+  picker = Picker.new(renamed, picker.memory)
+  Console.print("    {Clock.monotonic() - switched} to carry the memory over to renamed rules")
+  next = picker.propose("occasion 0", facts, now, 0) else panic("the new names have no cooldowns")
+  if said.has(next.best.response.id) and not next.best.rule.pool.all(each => said.has(each.id)) {
+    panic("a renamed rule repeats a response too soon")
+  }
 }
 
 fn main() {
