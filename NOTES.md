@@ -25,7 +25,8 @@
 14. A fact that's remembered for a while is there until its time is up, and missing from then on,
     unless a rule changes it.
 15. If I don't use `remember_for`, I build my books as before, and get the same proposals for the
-    same rolls, except as 16 requires, or if a rule lists an optional condition twice.
+    same rolls, unless a rule joins a pool's round, a confirmation would break 16, or a rule lists
+    an optional condition twice.
 16. No rule is offered or confirmed with the response of its pool that was said last, while it could
     give another.
 
