@@ -1,20 +1,14 @@
 // What README.md says about a game's own clock, and about one that's wrong.
 
 import json { Json }
-import remarks { Facts, FollowUp, Group, Memory, Picker, Response, Rule, Rulebook, Span }
+import remarks { Facts, FollowUp, Group, Memory, Picker, Rule, Rulebook, Span }
+import ../helpers { at, say, solo }
 
 data Save is Json { clock: Moment, memory: Memory }
 
-fn at(elapsed: Duration) -> Moment { Moment.epoch() + elapsed }
-
-// A rule whose occasion and only response have its name.
-fn rule(name: Str) -> Rule {
-  Rule { name, occasion: name, pool: [Response { id: name, text: "" }] }
-}
-
 fn book_with(extra: [Rule] = []) -> Rulebook {
   warn = Rule {
-    ..rule("warn"),
+    ..solo("warn"),
     cooldown: 10s,
     remember: [:set("warned", :flag(true))],
     remember_for: 30s,
@@ -22,16 +16,11 @@ fn book_with(extra: [Rule] = []) -> Rulebook {
     groups: ["voice"],
   }
 
-  Rulebook.new([warn, rule("nag"), rule("reply")] + extra, [Group { name: "voice", gap: 5s }])
+  Rulebook.new([warn, solo("nag"), solo("reply")] + extra, [Group { name: "voice", gap: 5s }])
 }
 
 fn asking(patience: Span?) -> Rule {
-  Rule { ..rule("ask"), follow_up: FollowUp { occasion: "reply", delay: 5s, patience } }
-}
-
-fn say(edit picker: Picker, occasion: Str, now: Moment) {
-  proposal = picker.propose(occasion, Facts(), now, 0) else panic("there should be a response")
-  picker.confirm(proposal, now)
+  Rule { ..solo("ask"), follow_up: FollowUp { occasion: "reply", delay: 5s, patience } }
 }
 
 fn follow_up(picker: Picker, now: Moment) -> Text? {
@@ -40,7 +29,7 @@ fn follow_up(picker: Picker, now: Moment) -> Text? {
 
 fn saved_after_two_hours() -> Save {
   var picker = Picker.new(book_with())
-  say(edit picker, "warn", at(7200s))
+  say(edit picker, "warn", 7200s)
   json.decode<Save>(json.encode(Save { clock: at(7300s), memory: picker.memory }))
 }
 
@@ -67,13 +56,13 @@ test "a clock that restarts has to catch up with the save" {
 }
 
 test "a confirmation with the clock ahead runs from then, and drops what had lapsed by then" {
-  fall = Rule { ..rule("fall"), remember: [:add("falls", 1)], remember_for: 10s }
+  fall = Rule { ..solo("fall"), remember: [:add("falls", 1)], remember_for: 10s }
   var picker = Picker.new(book_with([asking(30s), fall]))
-  say(edit picker, "ask", at(0s))
-  say(edit picker, "fall", at(0s))
+  say(edit picker, "ask", 0s)
+  say(edit picker, "fall", 0s)
   expect follow_up(picker, at(5s)) == "reply"
 
-  say(edit picker, "warn", at(7200s))
+  say(edit picker, "warn", 7200s)
   expect_to_be_waiting(picker, at(5s))
   expect picker.remembered_facts(at(5s)).has("falls")
 }
@@ -83,7 +72,7 @@ test "a patience of 0 lasts for one instant, and none lasts for good" {
     each<(Span?, [Bool; 4])>((0s, [false, true, false, false]), (none, [false, true, true, true]))
 
   var picker = Picker.new(book_with([asking(patience)]))
-  say(edit picker, "ask", at(0s))
+  say(edit picker, "ask", 0s)
   ticks = [4.992s, 5s, 5.008s, 1_000_000s]
   expect ticks.map(tick => follow_up(picker, at(tick)) == "reply") == expected
 }

@@ -1,45 +1,22 @@
 // Facts that are remembered for a while, as a caller sees them.
 
 import json
-import remarks {
-  Facts, Lifetime, Memory, Picker, Preference, Proposal, Response, Rule, Rulebook, Value,
-}
-
-fn at(elapsed: Duration) -> Moment { Moment.epoch() + elapsed }
-
-// A rule whose occasion and only response have its name.
-fn rule(name: Str) -> Rule {
-  Rule { name, occasion: name, pool: [Response { id: name, text: "" }] }
-}
+import remarks { Facts, Lifetime, Memory, Picker, Preference, Rule, Rulebook, Value }
+import ../helpers { at, flags, offer, picker_of, ranking, reloaded, rule, say, say_at_times, solo }
 
 fn warning(name: Str, remember_for: Lifetime?) -> Rule {
-  Rule { ..rule(name), remember: [:set("warned", :flag(true))], remember_for }
+  Rule { ..solo(name), remember: [:set("warned", :flag(true))], remember_for }
 }
 
 fn picker_with(extra: [Rule] = []) -> Picker {
   var rules: List<Rule> = [
     warning("warn", 30s),
-    Rule { ..rule("told you"), occasion: "slip", required: [:present("warned")] },
-    Rule { ..rule("careful"), occasion: "slip" },
-    Rule { ..rule("fall"), remember: [:add("falls", 1)], remember_for: 10s },
+    Rule { ..rule("told you", "slip"), required: [:present("warned")] },
+    rule("careful", "slip"),
+    Rule { ..solo("fall"), remember: [:add("falls", 1)], remember_for: 10s },
   ]
   rules.extend(extra)
-  Picker.new(Rulebook.new(rules))
-}
-
-fn offer(picker: Picker, occasion: Str, after: Duration, facts: Facts = Facts()) -> Proposal {
-  picker.propose(occasion, facts, at(after), 0) else panic("there should be a response")
-}
-
-// Proposes and confirms at each of the times.
-fn say(edit picker: Picker, occasion: Str, times: [Duration]) {
-  for after in times { picker.confirm(offer(picker, occasion, after), at(after)) }
-}
-
-// The names of the winner and the runners-up.
-fn ranking(picker: Picker, occasion: Str, after: Duration, facts: Facts = Facts()) -> List<Text> {
-  proposal = picker.propose(occasion, facts, at(after), 0) else return []
-  ([proposal.best] + proposal.runners_up).map(candidate => candidate.rule.name)
+  picker_of(rules)
 }
 
 fn recalled(picker: Picker, fact: Str, after: Duration) -> Value? {
@@ -50,11 +27,11 @@ fn is_warned(picker: Picker, after: Duration) -> Bool {
   recalled(picker, "warned", after) is not none
 }
 
-fn just_warned() -> Facts { Map.of_pairs([("warned", :flag(true))]) }
+fn just_warned() -> Facts { flags(["warned"]) }
 
 test "a fact is there until its time is up, and a current one never fades" {
   var picker = picker_with()
-  say(edit picker, "warn", [0s])
+  say(edit picker, "warn", 0s)
   expect ranking(picker, "slip", 29.999s) == ["told you", "careful"]
   expect ranking(picker, "slip", 30s) == ["careful"]
   expect ranking(picker, "slip", 30s, just_warned()) == ["told you", "careful"]
@@ -65,35 +42,35 @@ test "a fact is there until its time is up, and a current one never fades" {
 test "the last rule to set a fact decides when it fades, whether that's later or sooner" {
   (occasion, end) = each(("warn", 50s), ("brief", 25s))
   var picker = picker_with([warning("brief", 5s)])
-  say(edit picker, "warn", [0s])
-  say(edit picker, occasion, [20s])
+  say(edit picker, "warn", 0s)
+  say(edit picker, occasion, 20s)
   expect is_warned(picker, end - 1ms) and not is_warned(picker, end)
 }
 
 test "a fact stays for good if the last rule to set it has no remember_for" {
   var picker = picker_with([warning("lasting", none)])
-  say(edit picker, "warn", [0s])
-  say(edit picker, "lasting", [each(20s, 40s)])
+  say(edit picker, "warn", 0s)
+  say(edit picker, "lasting", each(20s, 40s))
   expect is_warned(picker, 1_000_000s)
 }
 
 test "each addition renews a counter, which counts from 0 once it has faded" {
   var picker = picker_with()
-  say(edit picker, "fall", [0s, 8s, 16s])
+  say_at_times(edit picker, "fall", [0s, 8s, 16s])
   expect recalled(picker, "falls", 25.999s) == :number(3)
   expect recalled(picker, "falls", 26s) is none
 
-  say(edit picker, "fall", [26s])
+  say(edit picker, "fall", 26s)
   expect recalled(picker, "falls", each(26s, 35.999s)) == :number(1)
   expect recalled(picker, "falls", 36s) is none
 }
 
 test "a fact that has faded adds nothing to fit, and is absent" {
   var picker = picker_with([
-    Rule { ..rule("prefers"), optional: [Preference { when: :present("warned"), weight: 2 }] },
-    Rule { ..rule("unwarned"), required: [:absent("warned")] },
+    Rule { ..solo("prefers"), optional: [Preference { when: :present("warned"), weight: 2 }] },
+    Rule { ..solo("unwarned"), required: [:absent("warned")] },
   ])
-  say(edit picker, "warn", [0s])
+  say(edit picker, "warn", 0s)
   expect offer(picker, "prefers", 29.999s).best.fit == 2
   expect offer(picker, "prefers", 30s).best.fit == 0
   expect ranking(picker, "unwarned", 29.999s).is_empty()
@@ -102,15 +79,15 @@ test "a fact that has faded adds nothing to fit, and is absent" {
 
 test "a fact is there again if the clock goes back" {
   var picker = picker_with()
-  say(edit picker, "warn", [100s])
+  say(edit picker, "warn", 100s)
   expect [130s, 129s, 50s].map(after => is_warned(picker, after)) == [false, true, true]
 }
 
 test "a save keeps when a fact fades, even if its rule is edited or removed" {
   var picker = picker_with()
-  say(edit picker, "warn", [0s])
-  book = each(picker.book, Rulebook.new([warning("warn", 100s)]), Rulebook.new([rule("other")]))
-  loaded = Picker.new(book, Memory.from_json(picker.memory.to_json()))
+  say(edit picker, "warn", 0s)
+  book = each(picker.book, Rulebook.new([warning("warn", 100s)]), Rulebook.new([solo("other")]))
+  loaded = reloaded(picker, book)
   expect is_warned(loaded, 29.999s) and not is_warned(loaded, 30s)
 }
 
@@ -131,13 +108,13 @@ test "the facts of an older save stay for good" {
 test "a fade reads back exactly, whatever its times" (now: Moment, any_span: Lifetime) {
   span: Lifetime = each(any_span, 1us, Duration.from_seconds(Int.max_value()) - 1us)
   var picker = picker_with([warning("other", span)])
-  say(edit picker, "other", [now - at(0s)])
+  say(edit picker, "other", now - at(0s))
   expect Memory.from_json(picker.memory.to_json()) == picker.memory
 }
 
 test "a save is refused if a fade has lost its fact, or has no length" {
   var picker = picker_with()
-  say(edit picker, "warn", [0s])
+  say(edit picker, "warn", 0s)
   (right, wrong) = each((`"warned":true`, ""), (`"lifetime":30`, `"lifetime":0`))
   expect Memory.from_json(picker.memory.to_json().replace(right, wrong)) fails json.Error { .. }
 }
@@ -164,13 +141,13 @@ test "any other is accepted, even on a rule that remembers nothing" {
 
   var picker = Picker.new(Rulebook.from_json(careful_json(written)))
   expect offer(picker, "slip", 0s).best.rule.remember_for == span
-  say(edit picker, "slip", [0s])
+  say(edit picker, "slip", 0s)
   expect picker.memory.facts.is_empty()
 }
 
 test "a proposal is stale once a fact that it requires has faded, unless a current one met it" {
   var picker = picker_with()
-  say(edit picker, "warn", [0s])
+  say(edit picker, "warn", 0s)
   from_memory = offer(picker, "slip", 29s)
   from_current = offer(picker, "slip", 29s, just_warned())
   expect picker.confirm(from_memory, at(30s)) fails :stale
@@ -181,7 +158,7 @@ test "a proposal is stale once a fact that it requires has faded, unless a curre
 
 test "an addition goes by the time of the confirmation, and not of the proposal" {
   var picker = picker_with()
-  say(edit picker, "fall", [0s])
+  say(edit picker, "fall", 0s)
   picker.confirm(offer(picker, "fall", 9s), at(10s))
   expect recalled(picker, "falls", 19.999s) == :number(1)
   expect recalled(picker, "falls", 20s) is none
@@ -189,9 +166,9 @@ test "an addition goes by the time of the confirmation, and not of the proposal"
 
 test "a rule that couldn't add comes back when the fact fades" {
   blocker: Value = each(:flag(true), :number(Int.max_value()))
-  blocks = Rule { ..rule("block"), remember: [:set("falls", blocker)], remember_for: 5s }
-  var earlier = Picker.new(Rulebook.new([blocks]))
-  say(edit earlier, "block", [0s])
+  blocks = Rule { ..solo("block"), remember: [:set("falls", blocker)], remember_for: 5s }
+  var earlier = picker_of([blocks])
+  say(edit earlier, "block", 0s)
 
   var picker = Picker.new(picker_with().book, earlier.memory)
   expect ranking(picker, "fall", 4.999s).is_empty()
@@ -202,29 +179,29 @@ test "a rule that couldn't add comes back when the fact fades" {
 }
 
 test "the clock going back undoes fading, but nothing that a rule has done since" {
-  var picker = picker_with([Rule { ..rule("relent"), remember: [:forget("warned")] }])
-  say(edit picker, "warn", [0s])
-  say(edit picker, "fall", [0s, 1s, 100s])
+  var picker = picker_with([Rule { ..solo("relent"), remember: [:forget("warned")] }])
+  say(edit picker, "warn", 0s)
+  say_at_times(edit picker, "fall", [0s, 1s, 100s])
   expect recalled(picker, "falls", 2s) == :number(1)
   expect is_warned(picker, 2s)
 
-  say(edit picker, "relent", [100s])
+  say(edit picker, "relent", 100s)
   expect not is_warned(picker, 2s)
 }
 
 test "the memory's own facts still show those that have faded" {
   var picker = picker_with()
-  say(edit picker, "warn", [0s])
-  say(edit picker, "slip", [1h])
+  say(edit picker, "warn", 0s)
+  say(edit picker, "slip", 1h)
   expect picker.memory.facts == just_warned()
 }
 
 test "a fact doesn't fade early at the end of time" {
   end = at(Duration.from_seconds(Int.max_value())) - at(0s)
   var picker = picker_with()
-  say(edit picker, "warn", [end - 29s])
+  say(edit picker, "warn", end - 29s)
   expect is_warned(picker, end)
 
-  say(edit picker, "warn", [end - 30s])
+  say(edit picker, "warn", end - 30s)
   expect is_warned(picker, end - 1us) and not is_warned(picker, end)
 }

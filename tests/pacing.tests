@@ -2,18 +2,12 @@
 
 import json
 import remarks {
-  Count, Facts, FollowUp, Group, InvalidRule, Limit, Memory, Picker, Proposal, Response, Rule,
-  Rulebook, Span, Window,
+  Count, Facts, FollowUp, Group, InvalidRule, Limit, Memory, Picker, Rule, Rulebook, Span, Window,
 }
+import ../helpers { at, offer, ranking, reloaded, rule, say, say_at_times }
 
 const voice = Group { name: "voice", gap: 5s }
 const tips = Group { name: "tips", limit: Limit { count: 3, window: 60s } }
-
-fn at(elapsed: Duration) -> Moment { Moment.epoch() + elapsed }
-
-fn rule(name: Str, occasion: Str, take groups: List<Text>) -> Rule {
-  Rule { name, occasion, pool: [Response { id: name, text: name }], groups }
-}
 
 fn book_with(extra: [Rule] = [], groups: [Group] = [voice, tips]) -> Rulebook {
   var rules: List<Rule> = [
@@ -25,27 +19,8 @@ fn book_with(extra: [Rule] = [], groups: [Group] = [voice, tips]) -> Rulebook {
   Rulebook.new(rules, groups)
 }
 
-fn offer(picker: Picker, occasion: Str, after: Duration) -> Proposal {
-  picker.propose(occasion, Facts(), at(after), 0) else panic("there should be a response")
-}
-
-// Proposes and confirms at each of the times.
-fn say(edit picker: Picker, occasion: Str, times: [Duration]) {
-  for after in times { picker.confirm(offer(picker, occasion, after), at(after)) }
-}
-
-// The names of the winner and the runners-up.
-fn ranking(picker: Picker, occasion: Str, after: Duration) -> List<Text> {
-  proposal = picker.propose(occasion, Facts(), at(after), 0) else return []
-  ([proposal.best] + proposal.runners_up).map(candidate => candidate.rule.name)
-}
-
 fn opens(picker: Picker, group: Str, asked: Duration) -> Duration? {
   picker.group_opens_at(group, at(asked)).map(moment => moment - at(0s))
-}
-
-fn reloaded(picker: Picker, take book: Rulebook) -> Picker {
-  Picker.new(book, Memory.from_json(picker.memory.to_json()))
 }
 
 const book_json = """
@@ -131,11 +106,11 @@ test "a gap starts at the confirmation" {
 
 test "a limit's window slides" {
   var picker = Picker.new(each(book_with(), Rulebook.from_json(book_json)))
-  say(edit picker, "tip", [0s, 10s])
+  say_at_times(edit picker, "tip", [0s, 10s])
   expect opens(picker, "tips", 10s) == 10s
-  say(edit picker, "tip", [20s])
+  say(edit picker, "tip", 20s)
   expect opens(picker, "tips", 20s) == 60s
-  say(edit picker, "tip", [60s])
+  say(edit picker, "tip", 60s)
   expect opens(picker, "tips", 60s) == 70s and opens(picker, "tips", 75s) == 75s
   expect opens(picker, "tops", 60s) is none
 }
@@ -143,7 +118,7 @@ test "a limit's window slides" {
 test "a group opens once both its gap and its window are over" {
   var picker = Picker.new(book_with(groups: [voice, Group { ..tips, gap: 5s }]))
   (third, opening) = each((20s, 60s), (58s, 63s))
-  say(edit picker, "tip", [0s, 10s, third])
+  say_at_times(edit picker, "tip", [0s, 10s, third])
   expect opens(picker, "tips", third) == opening
 }
 
@@ -151,20 +126,20 @@ test "a group waits for a clock that went back, unless it has no gap and no limi
   (group, opening) =
     each((Group { name: "tips", gap: 5s }, 105s), (tips, 100s), (Group { name: "tips" }, 50s))
   var picker = Picker.new(book_with(groups: [voice, group]))
-  say(edit picker, "tip", [100s])
+  say(edit picker, "tip", 100s)
   expect opens(picker, "tips", 50s) == opening
   expect ranking(picker, "tip", 50s).is_empty() == (opening > 50s)
 }
 
 test "a confirmation counts in the groups of its own rule, and not of one that shares its response" {
   var picker = Picker.new(book_with([Rule { ..rule("ouch", "fall", []), name: "fall" }]))
-  say(edit picker, "fall", [0s])
+  say(edit picker, "fall", 0s)
   expect opens(picker, "voice", 0s) == 0s
 }
 
 test "an edited limit applies to saved confirmations, even if the group had none then" {
   var picker = Picker.new(book_with(groups: [voice, each(tips, Group { name: "tips" })]))
-  say(edit picker, "tip", [0s, 10s, 20s])
+  say_at_times(edit picker, "tip", [0s, 10s, 20s])
   (limit, opening) = each(
     (Limit { count: 3, window: 60s }, 60s),
     (Limit { count: 2, window: 100s }, 110s),
@@ -177,9 +152,9 @@ test "an edited limit applies to saved confirmations, even if the group had none
 
 test "a group is remembered while it's out of the book, and an edited gap applies to it" {
   var picker = Picker.new(book_with())
-  say(edit picker, "hit", [0s])
+  say(edit picker, "hit", 0s)
   picker = reloaded(picker, Rulebook.new([rule("ouch", "hit", [])]))
-  say(edit picker, "hit", [1s])
+  say(edit picker, "hit", 1s)
   expect opens(picker, "voice", 1s) is none
 
   picker = reloaded(picker, book_with(groups: [Group { ..voice, gap: 9s }, tips]))
@@ -188,9 +163,9 @@ test "a group is remembered while it's out of the book, and an edited gap applie
 
 test "a save stops growing, and still has enough for the largest limit" {
   var picker = Picker.new(book_with(groups: [voice, Group { name: "tips" }]))
-  say(edit picker, "tip", List.filled_by(100, n => n * 1s))
+  say_at_times(edit picker, "tip", List.filled_by(100, n => n * 1s))
   size = picker.memory.to_json().size
-  say(edit picker, "tip", List.filled_by(400, n => (100 + n) * 1s))
+  say_at_times(edit picker, "tip", List.filled_by(400, n => (100 + n) * 1s))
   expect picker.memory.to_json().size == size
 
   largest = Group { ..tips, limit: Limit { count: 100, window: 1000s } }
@@ -199,7 +174,7 @@ test "a save stops growing, and still has enough for the largest limit" {
 
 test "a gap silences the whole group until the instant that it ends" {
   var picker = Picker.new(book_with())
-  say(edit picker, "hit", [0s])
+  say(edit picker, "hit", 0s)
   expect ranking(picker, "kill", each(0s, 4.999s, 5s - 1us)).is_empty()
   expect ranking(picker, "kill", 5s) == ["nice"]
 }
@@ -208,14 +183,14 @@ test "a rule that fits worse fills in for a closed group, which has no runner-up
   nice = Rule { ..rule("nice", "kill", ["voice"]), required: [:absent("shame")] }
   rules = [rule("ouch", "hit", ["voice"]), nice, rule("beep", "kill", [])]
   var picker = Picker.new(Rulebook.new(rules, [voice]))
-  say(edit picker, "hit", [0s])
+  say(edit picker, "hit", 0s)
   expect ranking(picker, "kill", 4.999s) == ["beep"]
   expect ranking(picker, "kill", 5s) == ["nice", "beep"]
 }
 
 test "a group at its limit is silent until the instant that the window has room" {
   var picker = Picker.new(book_with())
-  say(edit picker, "tip", [0s, 10s, 20s])
+  say_at_times(edit picker, "tip", [0s, 10s, 20s])
   expect ranking(picker, "tip", each(20s, 59.999s, 60s - 1us)).is_empty()
   expect ranking(picker, "tip", 60s) == ["tip"]
 }
@@ -223,18 +198,18 @@ test "a group at its limit is silent until the instant that the window has room"
 test "a rule in two groups waits for both, and counts in both" {
   groups: List<Text> = each(["voice", "tips"], ["tips", "voice"])
   var picker = Picker.new(book_with([rule("spoken tip", "ask", groups)]))
-  say(edit picker, "tip", [0s, 10s, 20s])
+  say_at_times(edit picker, "tip", [0s, 10s, 20s])
   expect ranking(picker, "ask", 57s).is_empty()
-  say(edit picker, "hit", [58s])
+  say(edit picker, "hit", 58s)
   expect ranking(picker, "ask", 62s).is_empty()
-  say(edit picker, "ask", [63s])
+  say(edit picker, "ask", 63s)
   expect opens(picker, "voice", 63s) == 68s and opens(picker, "tips", 63s) == 70s
 }
 
 test "a proposal is stale while its group is closed, and no longer" {
   var picker = Picker.new(book_with())
   nice = offer(picker, "kill", 0s)
-  say(edit picker, "hit", [0s])
+  say(edit picker, "hit", 0s)
   before = picker.memory
   expect picker.confirm(nice, at(0s)) fails :stale
   expect picker.memory == before
@@ -244,7 +219,7 @@ test "a proposal is stale while its group is closed, and no longer" {
 
 test "an edit to a group makes a proposal stale only by closing it" {
   var picker = Picker.new(book_with())
-  say(edit picker, "hit", [0s])
+  say(edit picker, "hit", 0s)
   nice = offer(picker, "kill", 6s)
   picker = Picker.new(book_with(groups: [Group { ..voice, gap: 7s }, tips]), picker.memory)
   expect picker.confirm(nice, at(6s)) fails :stale
@@ -257,7 +232,7 @@ fn awaiting_reply(patience: Duration, reply: Rule = rule("reply", "reply", ["voi
   follow_up = FollowUp { occasion: "reply", delay: 2s, patience }
   rules = [Rule { ..rule("ouch", "hit", ["voice"]), follow_up }, reply]
   var picker = Picker.new(Rulebook.new(rules, [voice]))
-  say(edit picker, "hit", [0s])
+  say(edit picker, "hit", 0s)
   picker
 }
 
@@ -289,7 +264,7 @@ test "a group that would open after the end of time stays closed" {
     Group { ..voice, limit: Limit { count: 1, window: forever } },
   )
   var picker = Picker.new(book_with(groups: [group, tips]))
-  say(edit picker, "hit", [0s])
+  say(edit picker, "hit", 0s)
   expect ranking(picker, "kill", each(-forever, forever)).is_empty()
   expect picker.group_opens_at("voice", at(each(-forever, 0s))) == at(forever)
 }
@@ -301,16 +276,16 @@ fn urgent(name: Str, occasion: Str, group: Str) -> Rule {
 test "an urgent rule speaks within a gap and starts it again, but keeps its own cooldown" {
   var picker =
     Picker.new(book_with([Rule { ..urgent("grenade", "danger", "voice"), cooldown: 30s }]))
-  say(edit picker, "hit", [0s])
-  say(edit picker, "danger", [1s])
+  say(edit picker, "hit", 0s)
+  say(edit picker, "danger", 1s)
   expect opens(picker, "voice", 1s) == 6s
   expect ranking(picker, "danger", 2s).is_empty()
 }
 
 test "an urgent rule speaks beyond a limit, and counts toward it" {
   var picker = Picker.new(book_with([urgent("warning", "danger", "tips")]))
-  say(edit picker, "tip", [0s, 10s, 20s])
-  say(edit picker, "danger", [30s])
+  say_at_times(edit picker, "tip", [0s, 10s, 20s])
+  say(edit picker, "danger", 30s)
   expect opens(picker, "tips", 30s) == 70s
 }
 
@@ -329,13 +304,13 @@ test "an urgent answer to a follow-up doesn't wait for its group" {
 test "a rule in JSON can be urgent" {
   source = book_json.replace(`["voice"]`, `["voice"], "urgent": true`)
   var picker = Picker.new(Rulebook.from_json(source))
-  say(edit picker, "hit", [0s, 1s])
+  say_at_times(edit picker, "hit", [0s, 1s])
   expect opens(picker, "voice", 1s) == 6s
 }
 
 test "the latest confirmation is the last to be made, even if the clock had gone back" {
   var picker = Picker.new(book_with([urgent("grenade", "danger", "voice")]))
-  say(edit picker, "hit", [100s])
-  say(edit picker, "danger", [10s])
+  say(edit picker, "hit", 100s)
+  say(edit picker, "danger", 10s)
   expect opens(picker, "voice", 10s) == 15s
 }

@@ -1,36 +1,11 @@
 // Rules that share a pool, as a caller sees them.
 
 import random { Rng }
-import remarks { Facts, FollowUp, Memory, Picker, Proposal, Response, Rule, Rulebook }
-
-fn at(elapsed: Duration) -> Moment { Moment.epoch() + elapsed }
-
-// A rule whose occasion has its name, with a response for each letter.
-fn rule(name: Str, letters: Str = "xyz") -> Rule {
-  pool = letters.char_list().map(letter => Response { id: "{letter}", text: "" })
-  Rule { name, occasion: name, pool }
-}
-
-fn picker_of(rules: [Rule]) -> Picker { Picker.new(Rulebook.new(rules)) }
-
-fn offer(picker: Picker, name: Str, roll: Int = 0, after: Duration = 0s) -> Proposal {
-  picker.propose(name, Facts(), at(after), roll) else panic("there should be a response")
-}
-
-// Proposes and confirms with each of the rolls, and returns the letters that were said.
-fn say(edit picker: Picker, name: Str, rolls: [Int]) -> Text {
-  var said = ""
-  for roll in rolls {
-    proposal = offer(picker, name, roll)
-    picker.confirm(proposal, at(0s))
-    said.add(proposal.best.response.id)
-  }
-
-  said
-}
+import remarks { Facts, FollowUp, Memory, Picker, Proposal, Rule, Rulebook }
+import ../helpers { at, line, offer, picker_of, say, say_with_rolls, speaker, switch_to }
 
 fn offers(picker: Picker, name: Str, after: Duration = 0s) -> List<Proposal> {
-  List.filled_by(100, roll => offer(picker, name, roll, after))
+  List.filled_by(100, roll => offer(picker, name, after, roll: roll))
 }
 
 fn say_letter(edit picker: Picker, name: Str, letter: Str, after: Duration = 0s) {
@@ -44,10 +19,10 @@ fn proposed(picker: Picker, name: Str) -> Text {
 }
 
 test "two speakers don't say one line back to back" {
-  var picker = picker_of([rule("A"), rule("B")])
-  expect say(edit picker, "A", [0, 1]) == "yz"
+  var picker = picker_of([speaker("A"), speaker("B")])
+  expect say_with_rolls(edit picker, "A", [0, 1]) == "yz"
   late = offer(picker, "B")
-  expect late.best.response.id == "x" and say(edit picker, "A", [0]) == "x"
+  expect late.best.response.id == "x" and say(edit picker, "A") == "x"
 
   before = picker.memory
   expect picker.confirm(late, at(0s)) fails :stale
@@ -58,14 +33,14 @@ test "two speakers don't say one line back to back" {
 
 test "a follow-up stays queued if its answer has just been said by another" {
   var picker = picker_of([
-    rule("A"),
-    rule("B"),
-    Rule { ..rule("ask", "q"), follow_up: FollowUp { occasion: "B" } },
+    speaker("A"),
+    speaker("B"),
+    Rule { ..speaker("ask", "q"), follow_up: FollowUp { occasion: "B" } },
   ])
 
-  expect say(edit picker, "A", [0, 1]) == "yz" and say(edit picker, "ask", [0]) == "q"
+  expect say_with_rolls(edit picker, "A", [0, 1]) == "yz" and say(edit picker, "ask") == "q"
   late = try picker.propose_follow_up(Facts(), at(0s), 0)
-  expect late.best.response.id == "x" and say(edit picker, "A", [0]) == "x"
+  expect late.best.response.id == "x" and say(edit picker, "A") == "x"
   expect picker.confirm(late, at(0s)) fails :stale
   expect picker.memory.follow_ups == [try late.answers]
 
@@ -74,16 +49,16 @@ test "a follow-up stays queued if its answer has just been said by another" {
 }
 
 test "two speakers may both say the only line that they have" {
-  var picker = picker_of([rule("A", "x"), rule("B", "x")])
+  var picker = picker_of([speaker("A", "x"), speaker("B", "x")])
   late = offer(picker, "B")
-  expect say(edit picker, "A", [0]) == "x"
+  expect say(edit picker, "A") == "x"
   expect picker.confirm(late, at(0s)) succeeds
 }
 
 test "a repeat is stale from the instant that another response has cooled down" {
-  var speaker = rule("A", "xy")
-  speaker.pool[1].cooldown = 10s
-  var picker = picker_of([speaker])
+  var cools = speaker("A", "xy")
+  cools.pool[1].cooldown = 10s
+  var picker = picker_of([cools])
   say_letter(edit picker, "A", "y", 0s)
   say_letter(edit picker, "A", "x", 1s)
   repeat = offer(picker, "A", after: 2s)
@@ -92,21 +67,16 @@ test "a repeat is stale from the instant that another response has cooled down" 
   expect picker.confirm(repeat, at(9.999s)) succeeds
 }
 
-fn switch_to(edit picker: Picker, rules: [Rule], is_saved: Bool = false) {
-  memory = if is_saved { Memory.from_json(picker.memory.to_json()) } else { picker.memory }
-  picker = Picker.new(Rulebook.new(rules), memory)
-}
-
 // A is in its second round, and only y is left.
 fn after_five_turns(rules: [Rule]) -> Picker {
   var picker = picker_of(rules)
-  expect say(edit picker, "A", [0, 1, 2, 3, 4]) == "yzxzx"
+  expect say_with_rolls(edit picker, "A", [0, 1, 2, 3, 4]) == "yzxzx"
   picker
 }
 
 test "a rule that's added joins the round of its pool, in whatever order it lists it" {
-  var picker = after_five_turns([rule("A")])
-  switch_to(edit picker, [rule("A"), rule("B", each("xyz", "zyx"))], each(false, true))
+  var picker = after_five_turns([speaker("A")])
+  switch_to(edit picker, [speaker("A"), speaker("B", each("xyz", "zyx"))], each(false, true))
   expect proposed(picker, "B") == "y"
 
   say_letter(edit picker, "B", "y")
@@ -116,29 +86,29 @@ test "a rule that's added joins the round of its pool, in whatever order it list
 }
 
 test "a rule that's renamed goes on with the round" {
-  var picker = after_five_turns([rule("A")])
-  switch_to(edit picker, [rule("B")], each(false, true))
+  var picker = after_five_turns([speaker("A")])
+  switch_to(edit picker, [speaker("B")], each(false, true))
   expect proposed(picker, "B") == "y"
 }
 
 test "a rule that's brought back joins the round that began while it was away" {
-  var picker = picker_of([rule("A"), rule("B")])
-  expect say(edit picker, each("A", "B"), [0, 1, 2]) == "yzx"
-  switch_to(edit picker, [rule("A")])
-  expect say(edit picker, "A", [3, 4]) == "zx"
-  switch_to(edit picker, [rule("A"), rule("B")], each(false, true))
+  var picker = picker_of([speaker("A"), speaker("B")])
+  expect say_with_rolls(edit picker, each("A", "B"), [0, 1, 2]) == "yzx"
+  switch_to(edit picker, [speaker("A")])
+  expect say_with_rolls(edit picker, "A", [3, 4]) == "zx"
+  switch_to(edit picker, [speaker("A"), speaker("B")], each(false, true))
   expect proposed(picker, "B") == "y"
 }
 
 test "a rule whose pool is edited goes on with its round" {
-  var picker = after_five_turns([rule("A")])
-  switch_to(edit picker, [rule("A", "xyzw")], each(false, true))
+  var picker = after_five_turns([speaker("A")])
+  switch_to(edit picker, [speaker("A", "xyzw")], each(false, true))
   expect proposed(picker, "A") == "wy"
 }
 
 test "pools that only overlap each go by their own" {
-  var picker = picker_of([rule("A"), rule("C", "x")])
-  expect say(edit picker, "C", [0, 1, 2]) == "xxx"
+  var picker = picker_of([speaker("A"), speaker("C", "x")])
+  expect say_with_rolls(edit picker, "C", [0, 1, 2]) == "xxx"
 }
 
 // What the five turns left with A and B in the book, before saves had pools.
@@ -154,15 +124,16 @@ const older_save = """
   """
 
 test "the rules of an older save go on with their round" {
-  picker = Picker.new(Rulebook.new([rule("A"), rule("B")]), Memory.from_json(older_save))
+  picker = Picker.new(Rulebook.new([speaker("A"), speaker("B")]), Memory.from_json(older_save))
   expect proposed(picker, each("A", "B")) == "y"
 }
 
 // Up to three rules with these letters, each in its own order, and one whose pool only overlaps.
 fn some_cast(edit rng: Rng, letters: Str) -> List<Rule> {
-  var rules = rng.sample(["A", "B", "C", "D", "E"], rng.below(4)).map(name => rule(name, letters))
+  var rules =
+    rng.sample(["A", "B", "C", "D", "E"], rng.below(4)).map(name => speaker(name, letters))
   for edit each in rules { rng.shuffle(edit each.pool) }
-  rules + [rule("other", "xq")]
+  rules + [speaker("other", "xq")]
 }
 
 test "a pool is used up before a line repeats, however its rules come and go" (seed: Int) {
@@ -178,7 +149,7 @@ test "a pool is used up before a line repeats, however its rules come and go" (s
         id = "{letters.size}"
         letters.add(id)
         for edit each in cast {
-          if each.name != "other" { each.pool.push(Response { id, text: "" }) }
+          if each.name != "other" { each.pool.push(line(id)) }
         }
       }
 
@@ -186,7 +157,7 @@ test "a pool is used up before a line repeats, however its rules come and go" (s
       switch_to(edit picker, rules, rng.chance(0.5))
     } else if rules.size > 1 {
       name = rules[rng.below(rules.size)].name
-      letter = say(edit picker, name, [rng.below(1000)])
+      letter = say(edit picker, name, roll: rng.below(1000))
       if letter == "q" { continue }
       if heard.size == letters.size { heard.clear() }
       expect name == "other" or not heard.has(letter)
@@ -196,18 +167,18 @@ test "a pool is used up before a line repeats, however its rules come and go" (s
 }
 
 test "a rule joins the round of a pool that's edited as it's added or brought back" {
-  var picker = picker_of([rule("A"), rule("B")])
-  expect say(edit picker, "B", [0, 1, 2]) == "yzx"
-  switch_to(edit picker, [rule("A")])
-  expect say(edit picker, "A", [3, 4]) == "zx"
-  switch_to(edit picker, ["A", "B", "C"].map(name => rule(name, "xyzw")), each(false, true))
+  var picker = picker_of([speaker("A"), speaker("B")])
+  expect say_with_rolls(edit picker, "B", [0, 1, 2]) == "yzx"
+  switch_to(edit picker, [speaker("A")])
+  expect say_with_rolls(edit picker, "A", [3, 4]) == "zx"
+  switch_to(edit picker, ["A", "B", "C"].map(name => speaker(name, "xyzw")), each(false, true))
   expect proposed(picker, each("A", "B", "C")) == "wy"
 }
 
 test "a rule's own once and cooldown go by its name, and not by its pool" {
-  resting = each(Rule { ..rule("A"), once: true }, Rule { ..rule("A"), cooldown: 10s })
+  resting = each(Rule { ..speaker("A"), once: true }, Rule { ..speaker("A"), cooldown: 10s })
   var picker = picker_of([resting])
-  expect say(edit picker, "A", [0]) == "y"
+  expect say(edit picker, "A") == "y"
   switch_to(edit picker, [Rule { ..resting, name: "B", occasion: "B" }])
   expect proposed(picker, "B") == "xz"
   switch_to(edit picker, [resting])
@@ -215,24 +186,24 @@ test "a rule's own once and cooldown go by its name, and not by its pool" {
 }
 
 test "a rule that's given another's pool keeps its own round, and a third joins the later one" {
-  var picker = after_five_turns([rule("A"), rule("B", "xyzw")])
-  switch_to(edit picker, [rule("A"), rule("B"), rule("C")], each(false, true))
+  var picker = after_five_turns([speaker("A"), speaker("B", "xyzw")])
+  switch_to(edit picker, [speaker("A"), speaker("B"), speaker("C")], each(false, true))
   expect ["A", "B", "C"].map(name => proposed(picker, name)) == ["y", "yz", "y"]
 }
 
 test "a renamed rule whose pool is edited too counts all that has ever been said as dealt" {
   (letters, expected) = each(("xyzw", "w"), ("yz", "y"))
-  var picker = after_five_turns([rule("A")])
-  switch_to(edit picker, [rule("B", letters)])
+  var picker = after_five_turns([speaker("A")])
+  switch_to(edit picker, [speaker("B", letters)])
   expect proposed(picker, "B") == expected
 }
 
 test "an older save gives a pool its round once it's loaded with a rule that it names" {
   memory = Memory.from_json(older_save)
-  expect proposed(Picker.new(Rulebook.new([rule("C")]), memory), "C") == "yz"
+  expect proposed(Picker.new(Rulebook.new([speaker("C")]), memory), "C") == "yz"
 
-  var picker = Picker.new(Rulebook.new([rule("C"), rule("A")]), memory)
+  var picker = Picker.new(Rulebook.new([speaker("C"), speaker("A")]), memory)
   expect proposed(picker, "C") == "y"
-  switch_to(edit picker, [rule("D")], each(false, true))
+  switch_to(edit picker, [speaker("D")], each(false, true))
   expect proposed(picker, "D") == "y"
 }
