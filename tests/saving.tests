@@ -1,6 +1,9 @@
+// Saving a memory, and loading one that's whole or damaged.
+
 import json { Json }
-import remarks {
-  Facts, FollowUp, Group, InvalidRule, Memory, Picker, Response, Rule, Rulebook, Span, Value,
+import remarks { Facts, FollowUp, Group, InvalidRule, Memory, Picker, Rule, Rulebook, Span, Value }
+import ../helpers {
+  at, offer, picker_of, ranking, reloaded, rule, say, say_at_times, solo, speaker,
 }
 
 const rules_json = """
@@ -20,40 +23,35 @@ fn morning() -> Facts {
   Map.of_pairs([("room", :text("hall")), ("hour", :number(9))])
 }
 
-fn restarted(picker: Picker) -> Picker {
-  Picker.new(picker.book, Memory.from_json(picker.memory.to_json()))
-}
-
-fn greeted(now: Moment) -> Picker {
+fn greeted(after: Duration = 0s) -> Picker {
   var picker = Picker.new(Rulebook.from_json(rules_json))
-  proposal = picker.propose("enter", morning(), now, 0) else panic("the greeting applies")
-  expect proposal.best.fit == 4 and proposal.best.response.text == "Welcome!"
-  picker.confirm(proposal, now)
+  best = offer(picker, "enter", after, morning()).best
+  expect best.fit == 4 and best.response.text == "Welcome!"
+  say(edit picker, "enter", after, morning())
   picker
 }
 
 test "one-time responses, follow-ups and cooldowns survive a restart" {
-  start = Moment.epoch()
-  var picker = restarted(greeted(start))
-  expect picker.propose("enter", morning(), start + 1h, 0) is none
-  expect picker.propose_follow_up(Facts(), start + 1s, 0) is none
+  var picker = reloaded(greeted())
+  expect ranking(picker, "enter", 1h, morning()).is_empty()
+  expect picker.propose_follow_up(Facts(), at(1s), 0) is none
 
-  reply = picker.propose_follow_up(Facts(), start + 1.5s, 0) else panic("it's due")
-  picker.confirm(reply, start + 2s)
-  expect restarted(picker).propose("chat", Facts(), start + 61s, 0) is none
-  expect restarted(picker).propose("chat", Facts(), start + 62s, 0) is not none
+  reply = picker.propose_follow_up(Facts(), at(1.5s), 0) else panic("it's due")
+  picker.confirm(reply, at(2s))
+  expect ranking(reloaded(picker), "chat", 61s).is_empty()
+  expect ranking(reloaded(picker), "chat", 62s) == ["chat"]
 }
 
 test "a memory reads back as it was, whatever the time" (any_time: Moment) {
   forever = Duration.from_seconds(Int.max_value())
-  picker = greeted(each(any_time, any_time + forever, any_time - forever))
-  expect restarted(picker).memory == picker.memory
+  picker = greeted(each(any_time, any_time + forever, any_time - forever) - Moment.epoch())
+  expect reloaded(picker).memory == picker.memory
 }
 
 test "a one-time response stays spent when its text and its rule are edited" {
   edited = `[{"name":"new","occasion":"enter","pool":[{"id":"welcome","text":"Hi","once":true}]}]`
-  picker = Picker.new(Rulebook.from_json(edited), greeted(Moment.epoch()).memory)
-  expect picker.propose("enter", Facts(), Moment.epoch(), 0) is none
+  picker = Picker.new(Rulebook.from_json(edited), greeted().memory)
+  expect ranking(picker, "enter").is_empty()
 }
 
 test "a mistake in the rules is refused" {
@@ -92,7 +90,7 @@ test "an optional condition that's listed twice in JSON is refused" {
 }
 
 test "a damaged memory is refused" {
-  saved = greeted(Moment.epoch()).memory.to_json()
+  saved = greeted().memory.to_json()
   damaged: Text =
     each(`{}`, saved[..saved.size - 1], saved.replace(`"round_start":1`, `"round_start":2`))
   expect Memory.from_json(damaged) fails json.Error { .. }
@@ -109,7 +107,7 @@ const greeted_json = """
   """
 
 test "an existing save is read" {
-  picker = greeted(Moment.epoch())
+  picker = greeted()
   expect Picker.new(picker.book, Memory.from_json(greeted_json)).memory == picker.memory
 }
 
@@ -168,18 +166,9 @@ fn member_paths(node: json.Node, prefix: Str = "") -> List<Text> {
 }
 
 fn with_fading_fact() -> Memory {
-  pool: List<Response> = [Response { id: "warn", text: "" }]
-  rule = Rule {
-    name: "warn",
-    occasion: "idle",
-    pool,
-    remember: [:set("warned", :flag(true))],
-    remember_for: 30s,
-  }
-
-  var picker = Picker.new(Rulebook.new([rule]))
-  proposal = picker.propose("idle", Facts(), Moment.epoch(), 0) else panic("it always applies")
-  picker.confirm(proposal, Moment.epoch())
+  warn = Rule { ..rule("warn"), remember: [:set("warned", :flag(true))], remember_for: 30s }
+  var picker = picker_of([warn])
+  say(edit picker)
   picker.memory
 }
 
@@ -188,9 +177,7 @@ test "only the losses that README.md lists go unnoticed" {
   rules = rules_json.replace(`"delay": 1.5}`, `"delay": 1.5, "patience": 9}, "groups": ["voice"]`)
   book = Rulebook.from_json(`{"groups": [{"name": "voice"}], "rules": ` + rules + "}")
   var picker = Picker.new(book, with_fading_fact())
-  proposal =
-    picker.propose("enter", morning(), Moment.epoch(), 0) else panic("the greeting applies")
-  picker.confirm(proposal, Moment.epoch())
+  say(edit picker, "enter", facts: morning())
   saved = json.parse(picker.memory.to_json())
 
   is_in_game = each(false, true)
@@ -235,21 +222,15 @@ test "a memory with a turn that hasn't come yet is refused" {
 }
 
 test "a round that another rule began is saved, and can't begin at an impossible turn" {
-  pool: List<Response> = [Response { id: "a", text: "" }]
-  rule = Rule { name: "loud", occasion: "idle", pool }
-  var picker = Picker.new(Rulebook.new([rule, Rule { ..rule, name: "quiet", occasion: "hurt" }]))
-  for _ in 0..2 {
-    proposal = picker.propose("idle", Facts(), Moment.epoch(), 0) else panic("it always applies")
-    picker.confirm(proposal, Moment.epoch())
-  }
-
-  expect restarted(picker).memory == picker.memory
+  var picker = picker_of([speaker("loud", "a"), speaker("quiet", "a")])
+  say_at_times(edit picker, "loud", [0s, 0s])
+  expect reloaded(picker).memory == picker.memory
   damaged = picker.memory.to_json().replace(`"quiet":2`, each(`"quiet":0`, `"quiet":3`))
   expect Memory.from_json(damaged) fails json.Error { .. }
 }
 
 test "a pool's round can't begin at an impossible turn" {
-  saved = greeted(Moment.epoch()).memory.to_json()
+  saved = greeted().memory.to_json()
   damaged = saved.replace(`["welcome"],1`, each(`["welcome"],0`, `["welcome"],2`))
   expect Memory.from_json(damaged) fails json.Error { .. }
 }
@@ -265,13 +246,8 @@ test "a saved group has from 1 to 100 times" {
 }
 
 test "the loss of one of a group's times goes unnoticed, as README.md says" {
-  rule = Rule { name: "a", occasion: "idle", pool: [Response { id: "a", text: "" }], groups: ["g"] }
-  var picker = Picker.new(Rulebook.new([rule], [Group { name: "g" }]))
-  for _ in 0..2 {
-    proposal = picker.propose("idle", Facts(), Moment.epoch(), 0) else panic("it always applies")
-    picker.confirm(proposal, Moment.epoch())
-  }
-
+  var picker = Picker.new(Rulebook.new([rule("a", "idle", ["g"])], [Group { name: "g" }]))
+  say_at_times(edit picker, "idle", [0s, 0s])
   var tree = json.parse(picker.memory.to_json()).tree()
   expect tree.remove_at("history.groups.g.0".split('.').list()) is not none
   expect Memory.from_json(tree.json()) != picker.memory
@@ -280,36 +256,23 @@ test "the loss of one of a group's times goes unnoticed, as README.md says" {
 test "any name and any fact read back as they were" (name: Text, any_value: Value) {
   value =
     each(any_value, :number(Int.max_value()), :number(Int.min_value()), :text("1"), :text("true"))
-  pool: List<Response> = [Response { id: name, text: "" }]
   follow_up = FollowUp { occasion: name }
-  rule = Rule {
-    name,
-    occasion: name,
-    pool,
-    remember: [:set(name, value)],
-    follow_up,
-    groups: [name],
-  }
-
-  var picker = Picker.new(Rulebook.new([rule], [Group { name }]))
-  proposal = picker.propose(name, Facts(), Moment.epoch(), 0) else panic("it always applies")
-  picker.confirm(proposal, Moment.epoch())
-  expect restarted(picker).memory == picker.memory
+  named = Rule { ..solo(name), remember: [:set(name, value)], follow_up, groups: [name] }
+  var picker = Picker.new(Rulebook.new([named], [Group { name }]))
+  say(edit picker, name)
+  expect reloaded(picker).memory == picker.memory
 }
 
 test "a memory whose count of turns is full refuses to confirm" {
   full = Memory.new().to_json().replace(`"turn":0`, "\"turn\":{Int.max_value()}")
   var picker = Picker.new(Rulebook.from_json(rules_json), Memory.from_json(full))
-  proposal = picker.propose("chat", Facts(), Moment.epoch(), 0) else panic("it always applies")
-  expect picker.confirm(proposal, Moment.epoch()) fails :out_of_turns
+  expect picker.confirm(offer(picker, "chat"), at(0s)) fails :out_of_turns
 }
 
 test "a follow-up reads back exactly, however long it waits" (span: Span) {
   delay: Span = each(span, Duration.from_seconds(Int.max_value()) - 1us)
   follow_up = FollowUp { occasion: "idle", delay, patience: delay }
-  pool: List<Response> = [Response { id: "a", text: "" }]
-  var picker = Picker.new(Rulebook.new([Rule { name: "a", occasion: "idle", pool, follow_up }]))
-  proposal = picker.propose("idle", Facts(), Moment.epoch(), 0) else panic("it always applies")
-  picker.confirm(proposal, Moment.epoch())
-  expect restarted(picker).memory.follow_ups[0].follow_up == follow_up
+  var picker = picker_of([Rule { ..rule("a"), follow_up }])
+  say(edit picker)
+  expect reloaded(picker).memory.follow_ups[0].follow_up == follow_up
 }
