@@ -119,32 +119,6 @@ test "a save is refused if a fade has lost its fact, or has no length" {
   expect Memory.from_json(picker.memory.to_json().replace(right, wrong)) fails json.Error { .. }
 }
 
-// A book of one rule, which remembers nothing.
-fn careful_json(remember_for: Str) -> Text {
-  `[{"name": "careful", "occasion": "slip", "pool": [{"id": "careful", "text": "Careful!"}],`
-    + "\"remember_for\": {remember_for}}]"
-}
-
-test "a remember_for of 0 or less is refused, in code and in JSON" {
-  expect Lifetime.of(each(0s, -1s)) is none
-  _ = Rulebook.from_json(careful_json(each("0", "-1"))) catch json.Error(error) {
-    expect error.path == "[0].remember_for"
-    return
-  }
-
-  panic("it should be refused")
-}
-
-test "any other is accepted, even on a rule that remembers nothing" {
-  (written, span) = each(("0.000001", 1us), ("0.5", 0.5s), ("30", 30s))
-  expect Lifetime.of(span) is not none
-
-  var picker = Picker.new(Rulebook.from_json(careful_json(written)))
-  expect offer(picker, "slip", 0s).best.rule.remember_for == span
-  say(edit picker, "slip", 0s)
-  expect picker.memory.facts.is_empty()
-}
-
 test "a proposal is stale once a fact that it requires has faded, unless a current one met it" {
   var picker = picker_with()
   say(edit picker, "warn", 0s)

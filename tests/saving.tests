@@ -1,23 +1,11 @@
 // Saving a memory, and loading one that's whole or damaged.
 
 import json { Json }
-import remarks { Facts, FollowUp, Group, InvalidRule, Memory, Picker, Rule, Rulebook, Span, Value }
+import remarks { Facts, FollowUp, Group, Memory, Picker, Rule, Rulebook, Span, Value }
 import ../helpers {
   at, offer, picker_of, ranking, reloaded, rule, say, say_at_times, solo, speaker,
 }
-
-const rules_json = """
-  [
-    \{"name": "greet", "occasion": "enter",
-     "required": [\{"equals": ["room", "hall"]}, \{"absent": "busy"}],
-     "optional": [\{"when": \{"between": ["hour", 6, 11]}, "weight": 2}],
-     "pool": [\{"id": "welcome", "text": "Welcome!", "once": true}],
-     "remember": [\{"add": ["visits", 1]}, \{"set": ["met", true]}],
-     "follow_up": \{"occasion": "chat", "delay": 1.5}},
-    \{"name": "chat", "occasion": "chat", "cooldown": 60,
-     "pool": [\{"id": "weather", "text": "Nice day."}]}
-  ]
-  """
+import ./sample_books { rules_json }
 
 fn morning() -> Facts {
   Map.of_pairs([("room", :text("hall")), ("hour", :number(9))])
@@ -52,41 +40,6 @@ test "a one-time response stays spent when its text and its rule are edited" {
   edited = `[{"name":"new","occasion":"enter","pool":[{"id":"welcome","text":"Hi","once":true}]}]`
   picker = Picker.new(Rulebook.from_json(edited), greeted().memory)
   expect ranking(picker, "enter").is_empty()
-}
-
-test "a mistake in the rules is refused" {
-  (right, wrong) = each(
-    (`"once"`, `"onec"`),
-    (`: 60`, `: -60`),
-    (`"weight": 2`, `"weight": -2`),
-    (`"hall"`, `0.5`),
-  )
-  expect Rulebook.from_json(rules_json.replace(right, wrong)) fails json.Error { .. }
-}
-
-test "rules from JSON are checked like any others" {
-  expect Rulebook.from_json(`[{"name":"a","occasion":"idle","pool":[]}]`) fails InvalidRule {
-    rule: "a",
-    mistake: :empty_pool,
-  }
-}
-
-test "a condition in JSON that can never hold is refused" {
-  (right, wrong) = each(
-    (`{"absent": "busy"}`, `{"between": ["x", 5, 1]}`),
-    (`{"between": ["hour", 6, 11]}`, `{"one_of": ["x", []]}`),
-  )
-  expect Rulebook.from_json(rules_json.replace(right, wrong)) fails InvalidRule {
-    rule: "greet",
-    ..,
-  }
-}
-
-test "an optional condition that's listed twice in JSON is refused" {
-  rain = `{"when": {"present": "rain"}}`
-  again: Str = each(rain, `{"when": {"present": "rain"}, "weight": 2}`)
-  pasted = rules_json.replace(`"optional": [`, "\"optional\": [{rain}, {again}, ")
-  expect Rulebook.from_json(pasted) fails InvalidRule { rule: "greet", .. }
 }
 
 test "a damaged memory is refused" {
