@@ -1,4 +1,5 @@
 import ./helpers { flags, rule }
+import ./rulebook { Rulebook }
 
 fn Rule.applies_with(self, set: [Str]) -> Bool { @applies(Known.of(flags(set))) }
 
@@ -29,6 +30,11 @@ test "fit counts the required facts, and the weights of the optional ones that h
 
 test "the largest weights add up exactly" {
   heaviest = Preference { when: :absent("x"), weight: Int.max_value() }
-  heavy = Rule { ..rule("heavy"), optional: [heaviest, heaviest] }
+  heavy = Rule {
+    ..rule("heavy"),
+    optional: [heaviest, Preference { ..heaviest, when: :absent("y") }],
+  }
+
+  expect Rulebook.new([heavy]) succeeds
   expect heavy.fit_with([]) == i128(Int.max_value()) * 2
 }
