@@ -111,38 +111,6 @@ test "a pool of one repeats" {
   expect [picker.say(), picker.say()] == ["a", "a"]
 }
 
-test "a shared response is used in every pool that has it" (roll: Int) {
-  var picker =
-    picker_of([pool_rule("chat", [line("a"), line("b")]), Rule { ..rule("a"), occasion: "hurt" }])
-  expect picker.say("hurt") == "a"
-  expect picker.say(roll: roll) == "b"
-}
-
-test "a shared response counts in later rounds too" (roll: Int) {
-  var picker = picker_of([
-    pool_rule("chat", [line("a"), line("b"), line("c")]),
-    Rule { ..rule("a"), occasion: "hurt" },
-  ])
-  for _ in 0..3 {
-    expect picker.say("hurt") == "a"
-    expect [picker.say(roll: roll), picker.say(roll: roll)].sorted() == ["b", "c"]
-  }
-}
-
-test "a rule whose pool is used up doesn't wait for a larger one that overlaps it" {
-  var picker =
-    picker_of([pool_rule("chat", [line("a"), line("b")]), Rule { ..rule("a"), occasion: "hurt" }])
-  expect [picker.say("hurt"), picker.say("hurt"), picker.say()] == ["a", "a", "b"]
-}
-
-test "rules with the same pool use it up together" (turns: [(Bool, Int); 12]) {
-  chat = pool_rule("chat", [line("a"), line("b"), line("c")])
-  var picker = picker_of([chat, Rule { ..chat, name: "chat when hurt", occasion: "hurt" }])
-  said =
-    turns.map(((is_hurt, roll)) => picker.say(if is_hurt { "hurt" } else { "idle" }, roll: roll))
-  for round in said.chunks(3) { expect round.sorted() == ["a", "b", "c"] }
-}
-
 test "a proposal that isn't confirmed changes nothing" {
   picker = picker_of([pool_rule("chat", [line("a"), line("b")])])
   expect picker.offer() == picker.offer()

@@ -2,7 +2,9 @@
 
 import random { Rng }
 import remarks { Facts, FollowUp, Memory, Picker, Proposal, Rule, Rulebook }
-import ../helpers { at, line, offer, picker_of, say, say_with_rolls, speaker, switch_to }
+import ../helpers {
+  at, line, offer, picker_of, pool_rule, rule, say, say_with_rolls, speaker, switch_to,
+}
 
 fn offers(picker: Picker, name: Str, after: Duration = 0s) -> List<Proposal> {
   List.filled_by(100, roll => offer(picker, name, after, roll: roll))
@@ -16,6 +18,39 @@ fn say_letter(edit picker: Picker, name: Str, letter: Str, after: Duration = 0s)
 // The letters that the rule proposes over the rolls 0 to 99, in alphabetical order.
 fn proposed(picker: Picker, name: Str) -> Text {
   Set.of(offers(picker, name).map(proposal => proposal.best.response.id)).keys().sorted().join("")
+}
+
+test "rules with the same pool use it up together" (turns: [(Bool, Int); 12]) {
+  chat = pool_rule("chat", [line("a"), line("b"), line("c")])
+  var picker = picker_of([chat, Rule { ..chat, name: "chat when hurt", occasion: "hurt" }])
+  said = turns.map(
+    ((is_hurt, roll)) => say(edit picker, if is_hurt { "hurt" } else { "idle" }, roll: roll)
+  )
+  for round in said.chunks(3) { expect round.sorted() == ["a", "b", "c"] }
+}
+
+test "a shared response is used in every pool that has it" (roll: Int) {
+  var picker = picker_of([pool_rule("chat", [line("a"), line("b")]), rule("a", "hurt")])
+  expect say(edit picker, "hurt") == "a"
+  expect say(edit picker, roll: roll) == "b"
+}
+
+test "a shared response counts in later rounds too" (roll: Int) {
+  var picker = picker_of([pool_rule("chat", [line("a"), line("b"), line("c")]), rule("a", "hurt")])
+  for _ in 0..3 {
+    expect say(edit picker, "hurt") == "a"
+    expect [say(edit picker, roll: roll), say(edit picker, roll: roll)].sorted() == ["b", "c"]
+  }
+}
+
+test "a rule whose pool is used up doesn't wait for a larger one that overlaps it" {
+  var picker = picker_of([pool_rule("chat", [line("a"), line("b")]), rule("a", "hurt")])
+  expect [say(edit picker, "hurt"), say(edit picker, "hurt"), say(edit picker)] == ["a", "a", "b"]
+}
+
+test "pools that only overlap each go by their own" {
+  var picker = picker_of([speaker("A"), speaker("C", "x")])
+  expect say_with_rolls(edit picker, "C", [0, 1, 2]) == "xxx"
 }
 
 test "two speakers don't say one line back to back" {
@@ -104,11 +139,6 @@ test "a rule whose pool is edited goes on with its round" {
   var picker = after_five_turns([speaker("A")])
   switch_to(edit picker, [speaker("A", "xyzw")], each(false, true))
   expect proposed(picker, "A") == "wy"
-}
-
-test "pools that only overlap each go by their own" {
-  var picker = picker_of([speaker("A"), speaker("C", "x")])
-  expect say_with_rolls(edit picker, "C", [0, 1, 2]) == "xxx"
 }
 
 // What the five turns left with A and B in the book, before saves had pools.
