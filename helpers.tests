@@ -13,6 +13,10 @@ pub fn flags(names: [Str]) -> Facts {
 
 pub fn line(id: Str) -> Response { Response { id, text: "Text of {id}" } }
 
+pub fn one_time(id: Str) -> Response { Response { ..line(id), once: true } }
+
+pub fn cooling(id: Str, cooldown: Duration) -> Response { Response { ..line(id), cooldown } }
+
 // A rule with no conditions, and one response whose id is the rule's name.
 pub fn rule(name: Str, occasion: Str = "idle", take groups: List<Text> = []) -> Rule {
   Rule { name, occasion, pool: [line(name)], groups }
@@ -76,6 +80,11 @@ pub fn say(
   proposal = offer(picker, occasion, after, facts, roll)
   picker.confirm(proposal, at(after))
   proposal.best.response.id
+}
+
+// Like `say`, but returns "-" if there's no response.
+pub fn try_say(edit picker: Picker, after: Duration = 0s) -> Text {
+  if ranking(picker, after: after).is_empty() { "-" } else { say(edit picker, after: after) }
 }
 
 pub fn say_at_times(edit picker: Picker, occasion: Str, times: [Duration]) {

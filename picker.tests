@@ -1,8 +1,6 @@
 import ./facts { Value }
-import ./helpers { at, flags, line, pool_rule, rule }
+import ./helpers { at, cooling, flags, line, one_time, picker_of, pool_rule, rule }
 import ./rules { FollowUp, Preference }
-
-fn picker_of(rules: [Rule]) -> Picker { Picker.new(Rulebook.new(rules)) }
 
 // The names of the winner and the runners-up, when these flags are set.
 fn Picker.ranking(self, set: [Str], roll: Int = 0) -> List<Text> {
@@ -81,36 +79,6 @@ fn Picker.say(edit self, occasion: Str = "idle", after: Duration = 0s, roll: Int
   proposal.best.response.id
 }
 
-test "a pool is used up in rounds, and nothing is said twice in a row" (rolls: [Int; 12]) {
-  var picker = picker_of([pool_rule("chat", [line("a"), line("b"), line("c")])])
-  said = rolls.map(roll => picker.say(roll: roll))
-  for round in said.chunks(3) { expect round.sorted() == ["a", "b", "c"] }
-  for i in 1..said.size { expect said[i] != said[i - 1] }
-}
-
-test "a pool of two alternates" (rolls: [Int; 12]) {
-  var picker = picker_of([pool_rule("chat", [line("a"), line("b")])])
-  said = rolls.map(roll => picker.say(roll: roll))
-  for i in 1..said.size { expect said[i] != said[i - 1] }
-}
-
-test "a new round can begin with any response but the last" {
-  var picker = picker_of([pool_rule("chat", ["a", "b", "c", "d"].map(id => line(id)))])
-  first_round = List.filled_by(4, _ => picker.say())
-  var openers = Set<Text>()
-  for roll in 0..100 {
-    proposal = picker.propose("idle", Facts(), at(0s), roll) else panic("the pool is refilled")
-    openers.add(proposal.best.response.id)
-  }
-
-  expect openers == Set.of(first_round[..3])
-}
-
-test "a pool of one repeats" {
-  var picker = picker_of([rule("a")])
-  expect [picker.say(), picker.say()] == ["a", "a"]
-}
-
 test "a proposal that isn't confirmed changes nothing" {
   picker = picker_of([pool_rule("chat", [line("a"), line("b")])])
   expect picker.offer() == picker.offer()
@@ -155,76 +123,6 @@ test "unrelated proposals can be confirmed in any order" {
   picker.confirm(picker.offer("hurt"), at(0s))
   picker.confirm(first, at(0s))
   expect picker.memory.history.turn == 2
-}
-
-fn one_time(id: Str) -> Response { Response { ..line(id), once: true } }
-
-// A rule that always applies, and fits better than one with no conditions.
-fn particular(take pool: List<Response>) -> Rule {
-  Rule { ..pool_rule("particular", pool), required: [:absent("x")] }
-}
-
-test "a one-time response leaves its pool, and the rest go on" (rolls: [Int; 7]) {
-  var picker = picker_of([pool_rule("chat", [one_time("a"), line("b"), line("c")])])
-  said = rolls.map(roll => picker.say(roll: roll))
-  expect said[..3].sorted() == ["a", "b", "c"]
-  for round in said[3..].chunks(2) { expect round.sorted() == ["b", "c"] }
-}
-
-test "the general rule takes over from a spent pool" {
-  var picker = picker_of([rule("general"), particular([one_time("a")])])
-  expect [picker.say(), picker.say(), picker.say()] == ["a", "general", "general"]
-}
-
-test "a one-time rule gives just one of its responses" {
-  var picker = picker_of([Rule { ..particular([line("a"), line("b")]), once: true }])
-  expect picker.say() != "-"
-  expect picker.say() == "-"
-}
-
-test "only one of two proposals for a shared one-time response is confirmed" {
-  tip = pool_rule("tip", [one_time("a")])
-  var picker = picker_of([tip, Rule { ..tip, name: "tip when hurt", occasion: "hurt" }])
-  first = picker.offer()
-  picker.confirm(picker.offer("hurt"), at(0s))
-  expect picker.confirm(first, at(0s)) fails :stale
-  expect picker.say() == "-"
-}
-
-fn cooling(id: Str, cooldown: Duration) -> Response { Response { ..line(id), cooldown } }
-
-test "the general rule fills in until the instant that a cooldown ends" {
-  cools = each(Rule { ..particular([line("a")]), cooldown: 10s }, particular([cooling("a", 10s)]))
-  var picker = picker_of([rule("general"), cools])
-  expect picker.say(after: 0s) == "a"
-  expect picker.say(after: 10s - 1us) == "general"
-  expect picker.say(after: 10s) == "a"
-}
-
-test "a cooldown starts at the confirmation" {
-  var picker = picker_of([particular([cooling("a", 10s)])])
-  picker.confirm(picker.offer(), at(5s))
-  expect picker.say(after: 14s) == "-"
-  expect picker.say(after: 15s) == "a"
-}
-
-test "a pool waits for its last unused response" {
-  var picker = picker_of([particular([cooling("a", 10s), line("b")])])
-  expect [picker.say(), picker.say()].sorted() == ["a", "b"]
-  expect [picker.say(), picker.say()] == ["b", "-"]
-  expect picker.say(after: 10s) == "a"
-}
-
-test "a clock that's set back ends no cooldown, and starts none" {
-  var picker = picker_of([rule("general"), particular([cooling("a", 10s)])])
-  expect [picker.say(after: 1h), picker.say(after: 1h)] == ["a", "general"]
-  expect picker.say(after: 0s) == "general"
-}
-
-test "a cooldown holds at the end of time" {
-  forever = Duration.from_seconds(Int.max_value())
-  var picker = picker_of([particular([cooling("a", each(1us, forever))])])
-  expect [picker.say(after: forever), picker.say(after: forever)] == ["a", "-"]
 }
 
 test "remembered facts steer later choices" {
@@ -403,30 +301,6 @@ test "each refusal has its own message" {
 }
 
 fn Picker.switch_to(edit self, rules: [Rule]) { self = Picker.new(Rulebook.new(rules), @memory) }
-
-test "a cooldown that's added later runs from the latest use, even if the clock went back" {
-  var picker = picker_of([rule("a")])
-  expect [picker.say(after: 1h), picker.say(after: 5s)] == ["a", "a"]
-  picker.switch_to([each(Rule { ..rule("a"), cooldown: 10s }, pool_rule("a", [cooling("a", 10s)]))])
-  expect [picker.say(after: 14s), picker.say(after: 15s)] == ["-", "a"]
-}
-
-test "what leaves the book is still spent when it comes back" {
-  tip = each(Rule { ..rule("a"), once: true }, pool_rule("a", [one_time("a")]))
-  var picker = picker_of([tip])
-  expect picker.say() == "a"
-  picker.switch_to([rule("b")])
-  expect picker.say() == "b"
-  picker.switch_to([tip])
-  expect picker.say() == "-"
-}
-
-test "a response that joins a pool is said before the others repeat" (roll: Int) {
-  var picker = picker_of([pool_rule("chat", [line("a"), line("b")])])
-  expect [picker.say(), picker.say()].sorted() == ["a", "b"]
-  picker.switch_to([pool_rule("chat", [line("a"), line("b"), line("c")])])
-  expect picker.say(roll: roll) == "c"
-}
 
 test "a follow-up waits while the book has no rule for it" {
   var picker = conversation(FollowUp { occasion: "reply" })
