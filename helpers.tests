@@ -1,6 +1,6 @@
 // Helpers that the tests share. They give each time as a Duration after the epoch.
 
-import ./remarks { Facts, Memory, Picker, Proposal, Response, Rule, Rulebook }
+import ./remarks { Facts, Memory, Picker, Proposal, Response, Rule, Rulebook, Value }
 
 pub fn at(elapsed: Duration) -> Moment { Moment.epoch() + elapsed }
 
@@ -25,6 +25,10 @@ pub fn rule(name: Str, occasion: Str = "idle", take groups: List<Text> = []) -> 
 // The same, for an occasion of its own name.
 pub fn solo(name: Str) -> Rule { rule(name, name) }
 
+pub fn adding(name: Str, fact: Str, amount: Int) -> Rule {
+  Rule { ..rule(name), remember: [:add(fact, amount)] }
+}
+
 // A rule for the occasion "idle", with no conditions.
 pub fn pool_rule(name: Str, take pool: List<Response>) -> Rule { Rule { ..rule(name), pool } }
 
@@ -38,6 +42,13 @@ pub fn picker_of(rules: [Rule]) -> Picker { Picker.new(Rulebook.new(rules)) }
 // Saves the picker's memory, and loads it with this book, or else with the same one.
 pub fn reloaded(picker: Picker, book: Rulebook? = none) -> Picker {
   Picker.new(book else picker.book, Memory.from_json(picker.memory.to_json()))
+}
+
+// Loads a save in which an earlier rulebook left this fact.
+pub fn picker_remembering(fact: Str, value: Value, rules: [Rule]) -> Picker {
+  var earlier = picker_of([Rule { ..rule("earlier"), remember: [:set(fact, value)] }])
+  expect say(edit earlier) == "earlier"
+  reloaded(earlier, Rulebook.new(rules))
 }
 
 // Edits the picker's book to have these rules, and keeps its memory.

@@ -1,5 +1,7 @@
 import ./facts { Value }
-import ./helpers { at, cooling, flags, line, one_time, picker_of, pool_rule, rule }
+import ./helpers {
+  adding, at, cooling, flags, line, one_time, picker_of, picker_remembering, pool_rule, rule,
+}
 import ./rules { FollowUp, Preference }
 
 // The names of the winner and the runners-up, when these flags are set.
@@ -123,71 +125,6 @@ test "unrelated proposals can be confirmed in any order" {
   picker.confirm(picker.offer("hurt"), at(0s))
   picker.confirm(first, at(0s))
   expect picker.memory.history.turn == 2
-}
-
-test "remembered facts steer later choices" {
-  var picker = picker_of([
-    Rule { ..rule("hello"), required: [:absent("met")], remember: [:set("met", :flag(true))] },
-    Rule { ..rule("chat"), remember: [:add("chats", 1)] },
-    Rule {
-      ..rule("bye"),
-      required: [:at_least("chats", 2)],
-      remember: [:forget("met"), :forget("chats")],
-    },
-  ])
-
-  for id in ["hello", "chat", "chat", "bye", "hello"] { expect picker.say() == id }
-  expect picker.memory.facts == flags(["met"])
-}
-
-test "a current fact hides a remembered one" {
-  var picker = picker_of([
-    Rule { ..rule("close"), remember: [:set("open", :flag(false))] },
-    Rule { ..rule("shut"), required: [:equals("open", :flag(false))] },
-  ])
-
-  expect picker.say() == "close"
-  expect picker.ranking([]) == ["shut", "close"]
-  expect picker.ranking(["open"]) == ["close"]
-}
-
-test "a counter that would overflow refuses the whole confirmation" {
-  amount = each(Int.max_value(), Int.min_value())
-  var picker = picker_of([
-    Rule { ..rule("a"), remember: [:add("small", 1), :add("large", amount)] },
-    Rule { ..adding("b", "large", amount), occasion: "hurt" },
-  ])
-
-  proposal = picker.offer()
-  expect picker.say("hurt") == "b"
-  before = picker.memory
-  expect picker.confirm(proposal, at(0s)) fails :cannot_add("large")
-  expect picker.say() == "-"
-  expect picker.memory == before
-}
-
-test "adding to what an earlier rulebook left as a text or a flag is refused" {
-  value: Value = each(:text("1"), :flag(true))
-  var earlier = picker_of([Rule { ..rule("a"), remember: [:set("x", value)] }])
-  expect earlier.say() == "a"
-
-  book = Rulebook.new([Rule { ..rule("b"), remember: [:set("y", value), :add("x", 1)] }])
-  var picker = Picker.new(book, earlier.memory)
-  before = picker.memory
-  expect picker.confirm(Picker.new(book).offer(), at(0s)) fails :cannot_add("x")
-  expect picker.say() == "-"
-  expect picker.memory == before and before.facts == earlier.memory.facts
-}
-
-test "a rule that couldn't add comes back once another forgets the fact" {
-  var picker = picker_remembering("x", :flag(true), [
-    rule("general"),
-    Rule { ..adding("count", "x", 1), required: [:absent("y")] },
-    Rule { ..rule("reset"), occasion: "reset", remember: [:forget("x")] },
-  ])
-
-  for roll in 0..3 { expect picker.say(roll: roll) == "general" }
-  expect [picker.say("reset"), picker.say()] == ["reset", "count"]
 }
 
 // "idle" asks a question, which has this follow-up. "reply" and "shrug" each have one answer.
@@ -351,51 +288,6 @@ test "a proposal in hand outlasts an edit to other rules" {
   expect picker.memory.history.has_said("a")
 }
 
-// Loads a save in which an earlier rulebook left this fact.
-fn picker_remembering(fact: Str, value: Value, rules: [Rule]) -> Picker {
-  var earlier = picker_of([Rule { ..rule("earlier"), remember: [:set(fact, value)] }])
-  expect earlier.say() == "earlier"
-  Picker.new(Rulebook.new(rules), Memory.from_json(earlier.memory.to_json()))
-}
-
-fn adding(name: Str, fact: Str, amount: Int) -> Rule {
-  Rule { ..rule(name), remember: [:add(fact, amount)] }
-}
-
-fn counts_meetings() -> Rule {
-  Rule { ..adding("count", "met", 1), required: [:present("met")] }
-}
-
-test "a rule that can't add is passed over, and the fact is left as it is" {
-  met: Value = each(:flag(true), :text("1"), :number(Int.max_value()))
-  expect picker_remembering("met", met, [counts_meetings()]).ranking([]).is_empty()
-
-  var picker = picker_remembering("met", met, [counts_meetings(), rule("plain")])
-  expect picker.ranking([]) == ["plain"]
-  expect picker.say() == "plain"
-  expect picker.memory.facts["met"] == met
-}
-
-test "a rule that couldn't add comes back once another sets the fact to a number" {
-  reset = Rule { ..rule("reset"), occasion: "reset", remember: [:set("met", :number(0))] }
-  var picker = picker_remembering("met", :flag(true), [counts_meetings(), rule("plain"), reset])
-  expect [picker.say(), picker.say("reset")] == ["plain", "reset"]
-  expect picker.ranking([]) == ["count", "plain"]
-  expect picker.say() == "count"
-  expect picker.memory.facts["met"] == :number(1)
-}
-
-test "a full counter can only go down, whatever current fact hides it" (roll: Int) {
-  rules = [adding("up", "n", 1), adding("down", "n", -1)]
-  var picker = picker_remembering("n", :number(Int.max_value()), rules)
-  facts: Facts = each(Facts(), Map.of_pairs([("n", :number(0))]))
-  proposal = picker.propose("idle", facts, at(0s), roll) else panic("it can go down")
-  expect proposal.best.rule.name == "down" and proposal.runners_up.is_empty()
-
-  picker.confirm(proposal, at(0s))
-  expect picker.ranking([]).sorted() == ["down", "up"]
-}
-
 test "a follow-up whose rule can't add waits aside" {
   var picker = picker_remembering("met", :flag(true), [
     Rule { ..rule("ask"), follow_up: FollowUp { occasion: "x" } },
@@ -407,16 +299,6 @@ test "a follow-up whose rule can't add waits aside" {
   expect [picker.say(), picker.say("hurt")] == ["ask", "ouch"]
   expect [picker.follow(5s), picker.follow(5s)] == ["y", "-"]
   expect picker.memory.follow_ups.map(pending => pending.follow_up.occasion) == ["x"]
-}
-
-test "an addition that has become impossible since it was proposed is refused by name" {
-  rules = [adding("first", "n", 1), Rule { ..adding("second", "n", 1), occasion: "hurt" }]
-  var picker = picker_remembering("n", :number(Int.max_value() - 1), rules)
-  (first, second) = (picker.offer(), picker.offer("hurt"))
-  picker.confirm(first, at(0s))
-  before = picker.memory
-  expect picker.confirm(second, at(0s)) fails :cannot_add("n")
-  expect picker.memory == before
 }
 
 fn greeting(name: Str) -> Rule {
