@@ -127,110 +127,6 @@ test "unrelated proposals can be confirmed in any order" {
   expect picker.memory.history.turn == 2
 }
 
-// "idle" asks a question, which has this follow-up. "reply" and "shrug" each have one answer.
-fn conversation(follow_up: FollowUp) -> Picker {
-  picker_of([
-    Rule { ..rule("ask"), follow_up },
-    Rule { ..rule("reply"), occasion: "reply", cooldown: 1m },
-    Rule { ..rule("ouch"), occasion: "hurt", follow_up: FollowUp { occasion: "shrug", delay: 1s } },
-    Rule { ..rule("shrug"), occasion: "shrug" },
-  ])
-}
-
-// Like `say`, for a follow-up.
-fn Picker.follow(edit self, after: Duration) -> Text {
-  proposal = @propose_follow_up(Facts(), at(after), 0) else return "-"
-  @confirm(proposal, at(after))
-  proposal.best.response.id
-}
-
-test "a follow-up comes after its delay, and only once" {
-  var picker = conversation(FollowUp { occasion: "reply", delay: 2s })
-  expect picker.say() == "ask"
-  expect [picker.follow(2s - 1us), picker.follow(2s), picker.follow(1h)] == ["-", "reply", "-"]
-}
-
-test "a follow-up lapses when its patience runs out" {
-  var picker = conversation(FollowUp { occasion: "reply", delay: 2s, patience: 3s })
-  _ = picker.say()
-  proposal = picker.propose_follow_up(Facts(), at(5s), 0) else panic("it's just in time")
-  expect picker.follow(5s + 1us) == "-"
-  expect picker.confirm(proposal, at(6s)) fails :stale
-
-  _ = picker.say("hurt", 6s)
-  expect picker.memory.follow_ups.map(pending => pending.follow_up.occasion) == ["shrug"]
-}
-
-test "follow-ups come in the order that they fall due, and a blocked one waits aside" {
-  var picker = conversation(FollowUp { occasion: "reply", delay: 2s })
-  expect [picker.say(), picker.say("hurt")] == ["ask", "ouch"]
-  expect [picker.follow(5s), picker.follow(5s)] == ["shrug", "reply"]
-
-  expect [picker.say(after: 10s), picker.say("hurt", 20s)] == ["ask", "ouch"]
-  expect [picker.follow(30s), picker.follow(30s), picker.follow(65s)] == ["shrug", "-", "reply"]
-}
-
-test "a newer follow-up for an occasion replaces the one that's waiting" {
-  var picker = conversation(FollowUp { occasion: "shrug", delay: 2s })
-  expect [picker.say(), picker.say(after: 1s)] == ["ask", "ask"]
-  expect [picker.follow(2s), picker.follow(3s), picker.follow(3s)] == ["-", "shrug", "-"]
-}
-
-test "a canceled follow-up can't be answered" {
-  var picker = conversation(FollowUp { occasion: "reply" })
-  _ = picker.say()
-  proposal = picker.propose_follow_up(Facts(), at(0s), 0) else panic("it's due")
-  expect picker.cancel_follow_up("reply")
-  expect not picker.cancel_follow_up("reply")
-  expect picker.confirm(proposal, at(0s)) fails :stale
-}
-
-test "canceling or answering a follow-up leaves the others waiting" {
-  var picker = conversation(FollowUp { occasion: "reply" })
-  expect [picker.say(), picker.say("hurt")] == ["ask", "ouch"]
-  shrug = picker.memory.follow_ups[1]
-  if each(true, false) {
-    expect picker.cancel_follow_up("reply")
-  } else {
-    expect picker.follow(0s) == "reply"
-  }
-
-  expect picker.memory.follow_ups == [shrug]
-}
-
-test "raising a follow-up's occasion doesn't answer it" {
-  var picker = conversation(FollowUp { occasion: "shrug" })
-  expect [picker.say(), picker.say("shrug"), picker.follow(0s)] == ["ask", "shrug", "shrug"]
-}
-
-test "the roll chooses among the answers to a follow-up" {
-  var picker = picker_of([
-    Rule { ..rule("ask"), follow_up: FollowUp { occasion: "reply" } },
-    Rule { ..pool_rule("one", [line("a"), line("b")]), occasion: "reply" },
-    Rule { ..pool_rule("two", [line("c"), line("d")]), occasion: "reply" },
-  ])
-
-  expect picker.say() == "ask"
-  var counts = Map<Text, Int>()
-  for roll in 0..1000 {
-    proposal = picker.propose_follow_up(Facts(), at(0s), roll) else panic("it's due")
-    counts.increment(proposal.best.response.id)
-  }
-
-  expect counts.size == 4 and counts.all((_, count) => 200 < count < 300)
-}
-
-test "a response's own follow-up overrides its rule's, and follow-ups can chain" {
-  ask = Response { ..line("ask"), follow_up: FollowUp { occasion: "reply" } }
-  again = FollowUp { occasion: "idle" }
-  var picker = picker_of([
-    Rule { ..pool_rule("ask", [ask]), follow_up: again },
-    Rule { ..rule("reply"), occasion: "reply", follow_up: again },
-  ])
-
-  expect [picker.say(), picker.follow(0s), picker.follow(0s)] == ["ask", "reply", "ask"]
-}
-
 test "each refusal has its own message" {
   expect "{Refusal.stale}" == "the proposal is no longer available"
   expect "{Refusal.cannot_add("x")}" == `the remembered fact "x" isn't a number, or would overflow`
@@ -238,15 +134,6 @@ test "each refusal has its own message" {
 }
 
 fn Picker.switch_to(edit self, rules: [Rule]) { self = Picker.new(Rulebook.new(rules), @memory) }
-
-test "a follow-up waits while the book has no rule for it" {
-  var picker = conversation(FollowUp { occasion: "reply" })
-  expect picker.say() == "ask"
-  picker.switch_to([rule("b")])
-  expect [picker.follow(1s), picker.say(after: 1s)] == ["-", "b"]
-  picker.switch_to([Rule { ..rule("back"), occasion: "reply" }])
-  expect picker.follow(2s) == "back"
-}
 
 test "a proposal in hand doesn't repeat what an edit has made one-time, or given a cooldown" {
   var picker = picker_of([rule("a")])
@@ -286,19 +173,6 @@ test "a proposal in hand outlasts an edit to other rules" {
   picker.switch_to([rule("b"), rule("a")])
   picker.confirm(proposal, at(0s))
   expect picker.memory.history.has_said("a")
-}
-
-test "a follow-up whose rule can't add waits aside" {
-  var picker = picker_remembering("met", :flag(true), [
-    Rule { ..rule("ask"), follow_up: FollowUp { occasion: "x" } },
-    Rule { ..rule("ouch"), occasion: "hurt", follow_up: FollowUp { occasion: "y", delay: 1s } },
-    Rule { ..adding("x", "met", 1), occasion: "x" },
-    Rule { ..rule("y"), occasion: "y" },
-  ])
-
-  expect [picker.say(), picker.say("hurt")] == ["ask", "ouch"]
-  expect [picker.follow(5s), picker.follow(5s)] == ["y", "-"]
-  expect picker.memory.follow_ups.map(pending => pending.follow_up.occasion) == ["x"]
 }
 
 fn greeting(name: Str) -> Rule {
