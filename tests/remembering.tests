@@ -49,7 +49,7 @@ test "a full counter can only go down, whatever current fact hides it" (roll: In
   rules = [adding("up", "n", 1), adding("down", "n", -1)]
   var picker = picker_remembering("n", :number(Int.max_value()), rules)
   facts: Facts = each(Facts(), Map.of_pairs([("n", :number(0))]))
-  proposal = picker.propose("idle", facts, at(0s), roll) else panic("it can go down")
+  proposal = offer(picker, facts: facts, roll: roll)
   expect proposal.best.rule.name == "down" and proposal.runners_up.is_empty()
 
   picker.confirm(proposal, at(0s))

@@ -1,6 +1,6 @@
 // What keeps a rule from repeating itself: its pool's rounds, one-time entries and cooldowns.
 
-import remarks { Facts, Response, Rule }
+import remarks { Response, Rule }
 import ../helpers {
   at, cooling, line, offer, one_time, picker_of, pool_rule, rule, say, switch_to, try_say,
 }
@@ -26,12 +26,7 @@ test "a pool of two alternates" (rolls: [Int; 12]) {
 test "a new round can begin with any response but the last" {
   var picker = picker_of([pool_rule("chat", ["a", "b", "c", "d"].map(id => line(id)))])
   first_round = List.filled_by(4, _ => say(edit picker))
-  var openers = Set<Text>()
-  for roll in 0..100 {
-    proposal = picker.propose("idle", Facts(), at(0s), roll) else panic("the pool is refilled")
-    openers.add(proposal.best.response.id)
-  }
-
+  openers = Set.of(List.filled_by(100, roll => offer(picker, roll: roll).best.response.id))
   expect openers == Set.of(first_round[..3])
 }
 
