@@ -1,4 +1,4 @@
-import ./helpers { line, pool_rule, rule }
+import ./helpers { line, pool_rule, rule, speaker }
 import ./facts { Condition }
 import ./rules { FollowUp, Preference }
 
@@ -129,4 +129,48 @@ test "a rule lists only groups of the book, and each once" {
 test "an unused group is accepted, and so is an urgent rule with no groups" {
   expect complaint([Rule { ..rule("a"), urgent: true }]) is none
   expect complaint([rule("a")], [Group { name: "voice" }]) is none
+}
+
+test "a rule's mistakes are reported in a fixed order" {
+  rain = Condition.present("rain")
+  var slips = Rule {
+    ..speaker("A", "xxyz"),
+    required: [rain, rain, :between("n", 5, 1)],
+    optional: [Preference { when: rain }, Preference { when: rain }],
+    remember: [:forget("k"), :forget("k")],
+    follow_up: FollowUp { occasion: "reply" },
+    groups: ["u"],
+  }
+
+  expect complaint([slips]) == `the rule "A" requires the same condition twice`
+  _ = slips.required.remove(0)
+  expect complaint([slips]) == `the rule "A" lists the response "x" twice`
+  _ = slips.pool.remove(0)
+  expect complaint([slips]) == `the rule "A" follows up with "reply", which no rule answers`
+  slips.follow_up = none
+  expect complaint([slips]) == `the rule "A" changes the fact "k" twice`
+  slips.remember.truncate(1)
+  expect complaint([slips]) == `the rule "A" has a condition on "n" that can never hold`
+  slips.required.truncate(1)
+  expect complaint([slips]) == `the rule "A" lists the same optional condition on "rain" twice`
+  slips.optional.truncate(1)
+  expect complaint([slips]) == `the rule "A" lists the group "u", which the book doesn't have`
+  slips.groups.clear()
+  expect complaint([slips]) is none
+}
+
+test "a mistake in the groups is reported first, and otherwise that of the earliest rule" {
+  (a, b) = (Rule { ..speaker("A"), groups: ["u"] }, speaker("B", ""))
+  expect complaint([a, b]) == `the rule "A" lists the group "u", which the book doesn't have`
+  expect complaint([b, a]) == `the rule "B" has no responses`
+  expect complaint(each([a, b], [b, a]), [Group { name: "g" }, Group { name: "g" }])
+    == `two groups are named "g"`
+}
+
+test "a rule's groups are checked in the order that it lists them" {
+  groups = [Group { name: "g" }]
+  expect complaint([Rule { ..speaker("A"), groups: ["g", "g", "u"] }], groups)
+    == `the rule "A" lists the group "g" twice`
+  expect complaint([Rule { ..speaker("A"), groups: ["g", "u", "g"] }], groups)
+    == `the rule "A" lists the group "u", which the book doesn't have`
 }

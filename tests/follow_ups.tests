@@ -2,7 +2,7 @@
 
 import remarks { Facts, FollowUp, Picker, Response, Rule }
 import ../helpers {
-  adding, at, line, picker_of, picker_remembering, pool_rule, rule, say, solo, switch_to,
+  adding, at, line, picker_of, picker_remembering, pool_rule, rule, say, solo, speaker, switch_to,
 }
 
 // "idle" asks a question, which has this follow-up. "reply" and "shrug" each have one answer.
@@ -48,6 +48,21 @@ test "follow-ups come in the order that they fall due, and a blocked one waits a
   expect [say(edit picker, after: 10s), say(edit picker, "hurt", 20s)] == ["ask", "ouch"]
   expect [follow(edit picker, 30s), follow(edit picker, 30s), follow(edit picker, 65s)]
     == ["shrug", "-", "reply"]
+}
+
+test "of two that fall due together, the one that was queued first comes first" {
+  var picker = picker_of([
+    Rule { ..speaker("A", "a"), follow_up: FollowUp { occasion: "P", delay: 5s } },
+    Rule { ..speaker("B", "b"), follow_up: FollowUp { occasion: "Q", delay: 5s } },
+    speaker("P", "p"),
+    speaker("Q", "q"),
+  ])
+
+  say(edit picker, "A")
+  say(edit picker, "B")
+  expect picker.propose_follow_up(Facts(), at(5s), 0)?.best.rule.name == "P"
+  say(edit picker, "A")
+  expect picker.propose_follow_up(Facts(), at(5s), 0)?.best.rule.name == "Q"
 }
 
 test "a follow-up whose rule can't add waits aside" {

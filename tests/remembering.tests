@@ -2,7 +2,8 @@
 
 import remarks { Facts, Picker, Rule, Rulebook, Value }
 import ../helpers {
-  adding, at, flags, offer, picker_of, picker_remembering, ranking, rule, say, solo, try_say,
+  adding, at, flags, offer, picker_of, picker_remembering, ranking, rule, say, solo, speaker,
+  try_say,
 }
 
 test "remembered facts steer later choices" {
@@ -84,6 +85,18 @@ test "an addition that has become impossible since it was proposed is refused by
   before = picker.memory
   expect picker.confirm(second, at(0s)) fails :cannot_add("n")
   expect picker.memory == before
+}
+
+test "a refusal names the first of its rule's additions that can't be made" {
+  full = Value.number(Int.max_value())
+  var picker = picker_of([
+    Rule { ..speaker("A", "a"), remember: [:add("n", 1), :add("m", 1)] },
+    Rule { ..speaker("B", "b"), remember: [:set("m", full), :set("n", full)] },
+  ])
+
+  proposal = offer(picker, "A")
+  say(edit picker, "B")
+  expect picker.confirm(proposal, at(0s)) fails :cannot_add("n")
 }
 
 test "a counter that would overflow refuses the whole confirmation" {

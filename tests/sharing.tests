@@ -141,23 +141,6 @@ test "a rule whose pool is edited goes on with its round" {
   expect proposed(picker, "A") == "wy"
 }
 
-// What the five turns left with A and B in the book, before saves had pools.
-const older_save = """
-  \{"facts": \{},
-   "history": \{"turn": 5,
-     "responses": \{"y": \{"turn": 1, "at": "1970-01-01T00:00:00.000Z"},
-       "z": \{"turn": 4, "at": "1970-01-01T00:00:00.000Z"},
-       "x": \{"turn": 5, "at": "1970-01-01T00:00:00.000Z"}},
-     "rules": \{"A": \{"turn": 5, "at": "1970-01-01T00:00:00.000Z", "round_start": 4}},
-     "shared_starts": \{"B": 4}, "groups": \{}},
-   "follow_ups": [], "fades": \{}}
-  """
-
-test "the rules of an older save go on with their round" {
-  picker = Picker.new(Rulebook.new([speaker("A"), speaker("B")]), Memory.from_json(older_save))
-  expect proposed(picker, each("A", "B")) == "y"
-}
-
 // Up to three rules with these letters, each in its own order, and one whose pool only overlaps.
 fn some_cast(edit rng: Rng, letters: Str) -> List<Rule> {
   var rules =
@@ -226,6 +209,77 @@ test "a renamed rule whose pool is edited too counts all that has ever been said
   var picker = after_five_turns([speaker("A")])
   switch_to(edit picker, [speaker("B", letters)])
   expect proposed(picker, "B") == expected
+}
+
+test "a rule keeps its round if it's renamed and edited in two steps, in either order" {
+  var picker = after_five_turns([speaker("A")])
+  switch_to(edit picker, [each(speaker("B"), speaker("A", "xyzw"))])
+  switch_to(edit picker, [speaker("B", "xyzw")])
+  expect proposed(picker, "B") == "wy"
+}
+
+test "a rule that's given another's pool joins its round, if none of its own had been said" {
+  var picker = after_five_turns([speaker("A"), speaker("B", "q")])
+  switch_to(edit picker, [speaker("A"), speaker("B")])
+  expect proposed(picker, "B") == "y"
+}
+
+test "a pool keeps its round while the book has no rule with it" {
+  var picker = after_five_turns([speaker("A")])
+  switch_to(edit picker, [])
+  switch_to(edit picker, [speaker("B")], is_saved: true)
+  expect proposed(picker, "B") == "y"
+}
+
+test "a pool that's out of the book isn't refilled when one of its responses is said" {
+  var picker = after_five_turns([speaker("A")])
+  expect say(edit picker, "A") == "y"
+  switch_to(edit picker, [speaker("C", "x")])
+  expect say(edit picker, "C") == "x"
+  switch_to(edit picker, [speaker("A")])
+  expect proposed(picker, "A") == "yz"
+  say_letter(edit picker, "A", "y")
+  expect proposed(picker, "A") == "xz"
+}
+
+test "a pool that stays in the book is refilled when another rule says one of its responses" {
+  var picker = after_five_turns([speaker("A")])
+  expect say(edit picker, "A") == "y"
+  switch_to(edit picker, [speaker("A"), speaker("C", "x")])
+  expect say(edit picker, "C") == "x"
+  switch_to(edit picker, [speaker("A")])
+  say_letter(edit picker, "A", "y")
+  expect proposed(picker, "A") == "z"
+}
+
+test "a save has its rounds in exactly this form, and a new rule joins them from it" {
+  saved = `{"facts":{},"history":{"turn":5,"responses":{`
+    + `"y":{"turn":1,"at":"1970-01-01T00:00:00.000Z"},`
+    + `"z":{"turn":4,"at":"1970-01-01T00:00:00.000Z"},`
+    + `"x":{"turn":5,"at":"1970-01-01T00:00:00.000Z"}},`
+    + `"rules":{"A":{"turn":5,"at":"1970-01-01T00:00:00.000Z","round_start":4}},`
+    + `"shared_starts":{"B":4},"groups":{},"members":["A","B"],`
+    + `"pool_starts":[[["x","y","z"],4]]},"follow_ups":[],"fades":{}}`
+
+  expect after_five_turns([speaker("A"), speaker("B")]).memory.to_json() == saved
+  expect proposed(Picker.new(Rulebook.new([speaker("D")]), Memory.from_json(saved)), "D") == "y"
+}
+
+// What the five turns left with A and B in the book, before saves had pools.
+const older_save = """
+  \{"facts": \{},
+   "history": \{"turn": 5,
+     "responses": \{"y": \{"turn": 1, "at": "1970-01-01T00:00:00.000Z"},
+       "z": \{"turn": 4, "at": "1970-01-01T00:00:00.000Z"},
+       "x": \{"turn": 5, "at": "1970-01-01T00:00:00.000Z"}},
+     "rules": \{"A": \{"turn": 5, "at": "1970-01-01T00:00:00.000Z", "round_start": 4}},
+     "shared_starts": \{"B": 4}, "groups": \{}},
+   "follow_ups": [], "fades": \{}}
+  """
+
+test "the rules of an older save go on with their round" {
+  picker = Picker.new(Rulebook.new([speaker("A"), speaker("B")]), Memory.from_json(older_save))
+  expect proposed(picker, each("A", "B")) == "y"
 }
 
 test "an older save gives a pool its round once it's loaded with a rule that it names" {
