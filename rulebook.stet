@@ -47,7 +47,9 @@ InvalidRule is Shown {
   }
 }
 
+// A bucket of rules for each occasion, or for each response's id.
 type Index = Map<Text, List<Frozen<Rule>>>
+
 type Groups = Map<Text, Group>
 
 // A copy of a Rulebook shares its rules, so one book can serve many pickers.
@@ -75,8 +77,8 @@ pub type Rulebook { by_occasion: Frozen<Index>, by_response: Frozen<Index>, grou
 
   claim every id, rules in @by_response.value {
     every rule in rules {
-      @by_occasion.value.get(rule.occasion) is some(group)
-        and group.has(rule)
+      @by_occasion.value.get(rule.occasion) is some(bucket)
+        and bucket.has(rule)
         and any response in rule.pool { response.id == id }
     }
   }
@@ -120,8 +122,8 @@ pub fn Rulebook.new(rules: [Rule], groups: [Group] = []) -> Rulebook fails Inval
   check(rules, by_name)
   frozen = rules.map(rule => Frozen.of(rule))
   Rulebook {
-    by_occasion: Frozen.of(group_by_occasion(frozen)),
-    by_response: Frozen.of(group_by_response(frozen)),
+    by_occasion: Frozen.of(index_by_occasion(frozen)),
+    by_response: Frozen.of(index_by_response(frozen)),
     groups: Frozen.of(by_name),
   }
 }
@@ -148,11 +150,13 @@ fn index_groups(groups: [Group]) -> Groups fails InvalidRule {
   index
 }
 
-fn group_by_occasion(rules: [Frozen<Rule>]) -> Index {
-  claim every rule in rules { result.get(rule.occasion) is some(group) and group.has(rule) }
+fn index_by_occasion(rules: [Frozen<Rule>]) -> Index {
+  claim every rule in rules {
+    result.get(rule.occasion) is some(bucket) and bucket.has(rule)
+  }
 
-  claim every occasion, group in result {
-    every filed in group {
+  claim every occasion, bucket in result {
+    every filed in bucket {
       filed.occasion == occasion and any rule in rules { identical(rule, filed) }
     }
   }
@@ -160,10 +164,10 @@ fn group_by_occasion(rules: [Frozen<Rule>]) -> Index {
   rules.group_by(rule => rule.occasion)
 }
 
-fn group_by_response(rules: [Frozen<Rule>]) -> Index {
+fn index_by_response(rules: [Frozen<Rule>]) -> Index {
   claim every rule in rules { is_filed(rule, rule.pool, result) }
-  claim every id, group in result {
-    every rule in group {
+  claim every id, bucket in result {
+    every rule in bucket {
       rules.has(rule) and any response in rule.pool { response.id == id }
     }
   }
@@ -238,7 +242,7 @@ internal proof fn Rulebook.ids_agree(self, occasion: Str, other_occasion: Str) {
 
 spec fn is_filed(rule: Frozen<Rule>, responses: [Response], by_response: Index) -> Bool {
   every response in responses {
-    by_response.get(response.id) is some(group) and group.has(rule)
+    by_response.get(response.id) is some(bucket) and bucket.has(rule)
   }
 }
 
