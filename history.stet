@@ -1,6 +1,6 @@
 // What has been said, and so what may be said next.
 
-part joining
+part rounds
 
 import json { Json }
 import ./groups { max_count }
@@ -11,30 +11,24 @@ import ./rules { Response, Rule, Span }
 pub type Turn = Int where it >= 0
 
 data ResponseUse { turn: Turn, at: Moment }
-
-// A round is one pass through a rule's pool. It has used each response said since its start.
 data RuleUse { turn: Turn, at: Moment, round_start: Turn }
 
-// The latest use of each response, by id, and of each rule, by name.
+// The uses of responses, rules and groups, and the rounds that pools are in. rounds.stet explains
+// the fields for rounds, and no other code reads or writes them.
+//
+// A save has these fields in this order. Older saves don't have those with a default.
 pub type History {
   pub readonly turn: Turn,
-  responses: Map<Text, ResponseUse>,
-  rules: Map<Text, RuleUse>,
-
-  // By rule, the start of the latest round that another rule began, with a response that they
-  // share, or that it has joined. Older saves don't have this.
-  shared_starts: Map<Text, Turn> = Map(),
+  responses: Map<Text, ResponseUse>,  // The latest use of each, by id.
+  rules: Map<Text, RuleUse>,  // The latest use of each, by name, and the round that it was in.
+  shared_starts: Map<Text, Turn> = Map(),  // For rounds.
 
   // By group, the times of its latest confirmations, in the order of confirming. That's as many as
-  // any limit can ask for, since the group's own may be edited. Older saves don't have this.
+  // any limit can ask for, since the group's own may be edited.
   groups: Map<Text, List<Moment>> = Map(),
 
-  // The names of the book's rules that list a response that has been said. In the next book, that
-  // tells a rule that has stayed from one that's new or back. Older saves don't have this.
-  members: Set<Text> = Set(),
-
-  // By a pool's ids, the start of the round that a rule would join. Older saves don't have this.
-  pool_starts: Map<List<Text>, Turn> = Map(),
+  members: Set<Text> = Set(),                  // For rounds.
+  pool_starts: Map<List<Text>, Turn> = Map(),  // For rounds.
 }
   claim every _, use in @responses { 1 <= use.turn <= @turn }
   claim every _, use in @rules { 1 <= use.round_start <= use.turn <= @turn }
@@ -141,8 +135,7 @@ internal fn History.choices(self, rule: Rule, now: Moment) -> List<Response> {
   choices
 }
 
-// `sharers` are the rules that list the response. It begins a new round for each of those whose
-// pool is used up, so that it counts there too.
+// Records a confirmation. `sharers` are the rules that list the response, including its own.
 internal fn History.record(
   edit self,
   rule: Rule,
@@ -158,40 +151,21 @@ internal fn History.record(
   claim @tracks_pools(old self, response, sharers)
   claim @counts_in_groups(old self, rule.groups, now)
 
-  turn = @turn + 1
-  round_start = if @is_used_up(rule) { turn } else { @round_start(rule.name) }
-  refilled = sharers.filter(other => @is_used_up(other.value))
-  @turn = turn
-  if not @has_said(response.id) {
-    @enroll(sharers.filter(other => not @members.has(other.name)))
-  }
+  @turn += 1
 
-  spec enrolled = @pool_starts
-  for at, other in refilled {
-    invariant every ids: List<Text> {
-      if any done in refilled[..at] { done.pool_ids() == ids } {
-        @pool_starts.get(ids) == turn
-      } else {
-        @pool_starts.get(ids) == enrolled.get(ids)
-      }
-    }
+  // Rounds go by what had been said before this turn, so the response is recorded after them.
+  @record_rule_and_rounds(rule, response, sharers, now)
+  @responses[response.id] = ResponseUse { turn: @turn, at: now }
+  @record_groups(rule.groups, now)
+}
 
-    invariant every name: Text {
-      if name != rule.name and any done in refilled[..at] { done.name == name } {
-        @shared_starts.get(name) == turn
-      } else {
-        @shared_starts.get(name) == (old @shared_starts).get(name)
-      }
-    }
+fn History.record_groups(edit self, names: [Text], now: Moment) {
+  proved require names.all_distinct(name => name)
 
-    if other.name != rule.name { @shared_starts[other.name] = turn }
-    @pool_starts[other.pool_ids()] = turn
-  }
+  claim @counts_in_groups(old self, names, now)
 
-  @rules[rule.name] = RuleUse { turn, at: now, round_start }
-  @responses[response.id] = ResponseUse { turn, at: now }
-  for at, name in rule.groups {
-    invariant @counts_in_groups(old self, rule.groups[..at], now)
+  for at, name in names {
+    invariant @counts_in_groups(old self, names[..at], now)
 
     edit uses = @groups.get_or_insert(name, [])
     if uses.size == max_count { _ = uses.remove(0) }
@@ -233,42 +207,11 @@ internal spec fn History.adds_use(
     }
 }
 
-// A round begins with this turn for each of the other sharers whose pool was used up, and no
-// others.
-internal spec fn History.begins_shared_rounds(
-  self,
-  before: History,
-  rule: Rule,
-  sharers: [Frozen<Rule>],
-) -> Bool {
-  every name: Text {
-    if name != rule.name
-        and any other in sharers { other.name == name and before.is_used_up(other.value) } {
-      @shared_starts.get(name) == @turn
-    } else {
-      @shared_starts.get(name) == before.shared_starts.get(name)
-    }
-  }
-}
-
 internal fn History.last_turn(self, response: Response) -> Turn {
   @responses.get(response.id)?.turn else 0
 }
 
-internal fn History.round_start(self, rule_name: Str) -> Turn {
-  max(@rules.get(rule_name)?.round_start else 1, @shared_starts.get(rule_name) else 1)
-}
-
-internal fn History.is_used(self, rule: Rule, response: Response) -> Bool {
-  @last_turn(response) >= @round_start(rule.name)
-}
-
 fn History.is_spent(self, response: Response) -> Bool { response.once and @has_said(response.id) }
-
-internal fn History.is_used_up(self, rule: Rule) -> Bool {
-  start = @round_start(rule.name)
-  rule.pool.all(response => @last_turn(response) >= start or @is_spent(response))
-}
 
 // The response of this pool that was said most recently, if any has been.
 fn History.latest(self, rule: Rule) -> read Response? {

@@ -1,9 +1,96 @@
-// Carries each pool's round over from one rulebook to the next.
+// Rounds. This is the only code that reads or writes them.
 //
-// A turn finds a rule's round by its name, which is quicker than by its pool's ids, and lets the
-// round outlast an edit to the pool. So names are matched with pools when a picker is made.
+// A round is one pass through a pool. It's kept as the turn that it started at, and has used each
+// response that has been said since. A rule with no start is in its first round, from turn 1.
+//
+// Saves fix the form of History, which has a start in three places:
+// - `RuleUse.round_start` is that of the round in which the rule last spoke.
+// - `shared_starts` has, by rule, that of a round which it entered without speaking. Either another
+//   rule began the round, with a response that they share, or the rule joined it in a new book.
+// - `pool_starts` has, by a pool's ids, that of the round which a rule would join. It outlasts the
+//   pool's rules.
+//
+// A rule is in the later of its first two. They go by its name, which is quicker to look up than
+// its pool's ids, and lets the round outlast an edit to the pool. Names are matched with pools when
+// a picker is made. For that, `members` has the names of the book's rules that list a response that
+// has been said. In the next book, it tells a rule that has stayed from one that's new or back.
 
 part of history
+
+internal fn History.round_start(self, rule_name: Str) -> Turn {
+  max(@rules.get(rule_name)?.round_start else 1, @shared_starts.get(rule_name) else 1)
+}
+
+fn History.set_round_start(edit self, rule: Rule, start: Turn) {
+  proved require 1 <= start <= @turn
+
+  claim every name: Text {
+    @round_start(name) == if name == rule.name { start } else { (old self).round_start(name) }
+  }
+
+  @shared_starts[rule.name] = start
+
+  // `round_start` takes the later of the two, so the rule's own mustn't hide an earlier start. But
+  // it's never raised, since a save is refused if a use comes before its own round.
+  if edit @rules.get(rule.name) is some(use) { use.round_start = min(use.round_start, start) }
+}
+
+internal fn History.is_used(self, rule: Rule, response: Response) -> Bool {
+  @last_turn(response) >= @round_start(rule.name)
+}
+
+internal fn History.is_used_up(self, rule: Rule) -> Bool {
+  start = @round_start(rule.name)
+  rule.pool.all(response => @last_turn(response) >= start or @is_spent(response))
+}
+
+// Records the rule's use at this turn, with its round. The response begins a new round for each of
+// its sharers whose pool is used up, so that it counts there too.
+fn History.record_rule_and_rounds(
+  edit self,
+  rule: Rule,
+  response: Response,
+  sharers: [Frozen<Rule>],
+  now: Moment,
+) {
+  proved require @turn >= 1
+
+  round_start = if @is_used_up(rule) { @turn } else { @round_start(rule.name) }
+  used_up = sharers.filter(other => @is_used_up(other.value))
+  if not @has_said(response.id) {
+    @enroll(sharers.filter(other => not @members.has(other.name)))
+  }
+
+  @begin_rounds(used_up, rule)
+  @rules[rule.name] = RuleUse { turn: @turn, at: now, round_start }
+}
+
+// Begins a round at this turn for these rules and their pools. The speaker's own start is left for
+// its RuleUse.
+fn History.begin_rounds(edit self, rules: [Frozen<Rule>], speaker: Rule) {
+  proved require @turn >= 1
+
+  for at, rule in rules {
+    invariant every ids: List<Text> {
+      if any done in rules[..at] { done.pool_ids() == ids } {
+        @pool_starts.get(ids) == @turn
+      } else {
+        @pool_starts.get(ids) == (old @pool_starts).get(ids)
+      }
+    }
+
+    invariant every name: Text {
+      if name != speaker.name and any done in rules[..at] { done.name == name } {
+        @shared_starts.get(name) == @turn
+      } else {
+        @shared_starts.get(name) == (old @shared_starts).get(name)
+      }
+    }
+
+    if rule.name != speaker.name { @shared_starts[rule.name] = @turn }
+    @pool_starts[rule.pool_ids()] = @turn
+  }
+}
 
 // Has each rule that's new to the book, or back in it, join the round of its pool. The rules that
 // stay go on with their own, which is then their pool's, even if they've been edited.
@@ -133,17 +220,6 @@ fn History.latest_starts(self, rules: [Frozen<Rule>]) -> Map<List<Text>, Turn> {
   starts
 }
 
-fn History.set_round_start(edit self, rule: Rule, start: Turn) {
-  proved require 1 <= start <= @turn
-
-  claim every name: Text {
-    @round_start(name) == if name == rule.name { start } else { (old self).round_start(name) }
-  }
-
-  @shared_starts[rule.name] = start
-  if edit @rules.get(rule.name) is some(use) { use.round_start = min(use.round_start, start) }
-}
-
 // The book has a rule of this name, and a response of its pool has been said.
 internal spec fn History.has_round(self, book: Rulebook, rule_name: Str) -> Bool {
   any id: Text {
@@ -207,6 +283,24 @@ internal spec fn History.joins_rounds(self, before: History, book: Rulebook) -> 
           and (before.is_member(rule.name) or before.pool_start(ids) is none)
       }
     }
+}
+
+// A round begins with this turn for each of the other sharers whose pool was used up, and no
+// others.
+internal spec fn History.begins_shared_rounds(
+  self,
+  before: History,
+  rule: Rule,
+  sharers: [Frozen<Rule>],
+) -> Bool {
+  every name: Text {
+    if name != rule.name
+        and any other in sharers { other.name == name and before.is_used_up(other.value) } {
+      @shared_starts.get(name) == @turn
+    } else {
+      @shared_starts.get(name) == before.shared_starts.get(name)
+    }
+  }
 }
 
 // The sharers of a response become members when it's first said. Each pool's round is then one of
