@@ -29,3 +29,16 @@ internal spec fn Pending.due_micros(self) -> Int { @queued_at.micros() + @follow
 internal spec fn without(queue: [Pending], occasion: Str) -> [Pending] {
   queue.filter(pending => pending.follow_up.occasion != occasion)
 }
+
+// The queue after a confirmation whose follow-up is `next`. That one goes last, and the others keep
+// their order, unless it replaces them or they've lapsed.
+internal spec fn queue_after(
+  queue: [Pending],
+  next: FollowUp?,
+  turn: Turn,
+  now: Moment,
+) -> [Pending] {
+  live = queue.filter(pending => not pending.has_lapsed(now))
+  follow_up = next else return live
+  without(live, follow_up.occasion) + [Pending { follow_up, turn, queued_at: now }]
+}

@@ -146,10 +146,7 @@ internal fn History.record(
   require @turn < Int.max_value()
   proved require rule.groups.all_distinct(name => name)
 
-  claim @adds_use(old self, rule, response, now)
-  claim @begins_shared_rounds(old self, rule, sharers)
-  claim @tracks_pools(old self, response, sharers)
-  claim @counts_in_groups(old self, rule.groups, now)
+  claim @records(old self, rule, response, sharers, now)
 
   @turn += 1
 
@@ -171,6 +168,21 @@ fn History.record_groups(edit self, names: [Text], now: Moment) {
     if uses.size == max_count { _ = uses.remove(0) }
     uses.push(now)
   }
+}
+
+// This history is `before` with one more confirmation, in its uses, its rounds and its groups.
+internal spec fn History.records(
+  self,
+  before: History,
+  rule: Rule,
+  response: Response,
+  sharers: [Frozen<Rule>],
+  now: Moment,
+) -> Bool {
+  @adds_use(before, rule, response, now)
+    and @begins_shared_rounds(before, rule, sharers)
+    and @tracks_pools(before, response, sharers)
+    and @counts_in_groups(before, rule.groups, now)
 }
 
 // Each of these groups has one more use, and keeps its latest 100. The others are as they were.

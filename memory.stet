@@ -2,7 +2,7 @@
 
 import json { Json }
 import ./facts { Facts, Fades, Remembered, are_made }
-import ./follow_ups { Pending, without }
+import ./follow_ups { Pending, queue_after, without }
 import ./history { History }
 import ./rulebook { Rulebook }
 import ./rules { Response, Rule, Span }
@@ -55,20 +55,10 @@ internal fn Memory.record(
   proved require rule.groups.all_distinct(name => name)
   proved require rule.can_remember(@recall(now))
 
-  claim @history.adds_use(old @history, rule, response, now)
-  claim @history.begins_shared_rounds(old @history, rule, sharers)
-  claim @history.tracks_pools(old @history, response, sharers)
-  claim @history.counts_in_groups(old @history, rule.groups, now)
+  claim @history.records(old @history, rule, response, sharers, now)
   claim are_made(rule.remember, rule.remember_for, (old self).recall(now), @recall(now))
-
-  spec live = (old @follow_ups).filter(pending => not pending.has_lapsed(now))
-  claim if (response.follow_up else rule.follow_up) is some(follow_up) {
-    @follow_ups
-      == without(live, follow_up.occasion)
-        + [Pending { follow_up, turn: @history.turn, queued_at: now }]
-  } else {
-    @follow_ups == live
-  }
+  claim @follow_ups
+    == queue_after(old @follow_ups, response.follow_up else rule.follow_up, @history.turn, now)
 
   @history.record(rule, response, sharers, now)
   for at, change in rule.remember {

@@ -2,7 +2,7 @@
 
 import random
 import ./facts { Facts, Known, Remembered, are_made }
-import ./follow_ups { Pending, without }
+import ./follow_ups { Pending, queue_after, without }
 import ./history { Turn }
 import ./memory { Memory }
 import ./rulebook { Rulebook, is_well_formed }
@@ -194,101 +194,52 @@ pub fn Picker.group_opens_at(self, group_name: Str, now: Moment) -> Moment? {
 // stale if its rule's required conditions don't hold, on the current facts that it was proposed
 // with and on what's remembered and hasn't faded by `now`, or while a closed group holds it back.
 pub fn Picker.confirm(edit self, proposal: Proposal, now: Moment) fails Refusal {
+  spec before = old @memory
+  spec best = proposal.best
+
+  // A refusal changes nothing, and nothing changes the book.
   claim if fails { identical(self, old self) }
+  claim identical(@book, old @book)
 
   // It's refused only for these reasons, and says which.
   claim if (old self).is_stale(proposal, now) {
     fails Refusal.stale
-  } else if old @memory.history.turn == Int.max_value() {
+  } else if before.history.turn == Int.max_value() {
     fails Refusal.out_of_turns
-  } else if proposal.best.rule.can_remember((old @memory).recall(now)) {
+  } else if best.rule.can_remember(before.recall(now)) {
     succeeds
   } else {
     fails Refusal.cannot_add(_)
   }
 
+  // Wherever the proposal came from, its rule is in this picker's own book, and may say the
+  // response.
   claim if succeeds {
-    (old @memory.history).may_say(proposal.best.rule.value, proposal.best.response, now)
+    @book.rules_for(best.rule.occasion).has(best.rule)
+      and best.rule.pool.has(best.response)
+      and before.history.may_say(best.rule.value, best.response, now)
   }
 
-  // Wherever the proposal came from, a rule of this picker's own book may say the response, and
-  // it's that rule's changes that are made.
+  // The history gains just this confirmation.
   claim if succeeds {
-    any rule in @book.rules_for(proposal.best.rule.occasion) {
-      rule.name == proposal.best.rule.name
-        and rule.pool.has(proposal.best.response)
-        and (old @memory.history).may_say(rule.value, proposal.best.response, now)
-        and are_made(
-          rule.remember,
-          rule.remember_for,
-          (old @memory).recall(now),
-          @memory.recall(now),
-        )
+    sharers = @book.rules_listing(best.response.id)
+    @memory.history.records(before.history, best.rule.value, best.response, sharers, now)
+  }
+
+  // The rule's changes are made to the remembered facts, and no others.
+  claim if succeeds {
+    are_made(best.rule.remember, best.rule.remember_for, before.recall(now), @memory.recall(now))
+  }
+
+  // The follow-up that it answers leaves the queue, and its own is queued.
+  claim if succeeds {
+    unanswered = match proposal.answers {
+      some(answered) => without(before.follow_ups, answered.follow_up.occasion)
+      none => before.follow_ups
     }
-  }
 
-  claim if succeeds {
-    @memory.history.adds_use(
-      old @memory.history,
-      proposal.best.rule.value,
-      proposal.best.response,
-      now,
-    )
-  }
-
-  claim if succeeds {
-    @memory.history.begins_shared_rounds(
-      old @memory.history,
-      proposal.best.rule.value,
-      @book.rules_listing(proposal.best.response.id),
-    )
-  }
-
-  claim if succeeds {
-    @memory.history.tracks_pools(
-      old @memory.history,
-      proposal.best.response,
-      @book.rules_listing(proposal.best.response.id),
-    )
-  }
-
-  claim if succeeds {
-    @memory.history.counts_in_groups(old @memory.history, proposal.best.rule.groups, now)
-  }
-
-  claim if succeeds {
-    said = proposal.best.rule
-    are_made(said.remember, said.remember_for, (old @memory).recall(now), @memory.recall(now))
-  }
-
-  claim identical(@book, old @book)
-
-  // A confirmed response's follow-up is queued.
-  spec next = proposal.best.response.follow_up else proposal.best.rule.follow_up
-  claim if succeeds and next is some(follow_up) {
-    any pending in @memory.follow_ups {
-      pending.follow_up == follow_up and pending.queued_at == now
-    }
-  }
-
-  // Nothing else is queued, and the others keep their places, unless this answers or replaces them,
-  // or they've lapsed.
-  spec queue = old @memory.follow_ups
-  spec unanswered = if proposal.answers is some(answered) {
-    without(queue, answered.follow_up.occasion)
-  } else {
-    queue
-  }
-
-  spec live = unanswered.filter(pending => not pending.has_lapsed(now))
-  claim if succeeds {
-    if next is some(follow_up) {
-      @memory.follow_ups
-        == without(live, follow_up.occasion)
-          + [Pending { follow_up, turn: @memory.history.turn, queued_at: now }]
-    } else {
-      @memory.follow_ups == live
-    }
+    next = best.response.follow_up else best.rule.follow_up
+    @memory.follow_ups == queue_after(unanswered, next, @memory.history.turn, now)
   }
 
   rule = proposal.best.rule.value

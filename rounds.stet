@@ -55,6 +55,9 @@ fn History.record_rule_and_rounds(
 ) {
   proved require @turn >= 1
 
+  claim @begins_shared_rounds(old self, rule, sharers)
+  claim @tracks_pools(old self, response, sharers)
+
   round_start = if @is_used_up(rule) { @turn } else { @round_start(rule.name) }
   used_up = sharers.filter(other => @is_used_up(other.value))
   if not @has_said(response.id) {
