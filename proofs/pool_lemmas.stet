@@ -1,98 +1,19 @@
-// Laws about a pool whose rules come and go, and then the lemmas that they rest on.
+// Lemmas for the laws in pools.stet.
 
 part of proved
 
-// The pool of `rule`, and the names of the rules that ever have it.
-pub data Sharing { rule: Rule, names: Set<Text> }
+// A rule that's in both books, unedited, keeps its round.
+proof fn staying_keeps_round(picker: Picker, next: Picker, rule: Frozen<Rule>) {
+  spec before = picker.memory.history
+  spec after = next.memory.history
 
-// The book may have any of those rules, or none. But no rule's pool is edited to or from this one.
-spec fn Sharing.holds_in(self, book: Rulebook) -> Bool {
-  every other: Frozen<Rule> {
-    if book.has(other) {
-      @names.has(other.name) == (other.pool_ids() == @rule.pool_ids())
-        and (not @names.has(other.name) or is_permutation(other.pool, @rule.pool))
-    }
-  }
-}
+  require picker.book.has(rule) and next.book.has(rule)
+  require after.has_same_uses(before) and after.joins_rounds(before, next.book)
 
-// So `holds_in` allows each rule to list the pool in its own order.
-pub proof fn pool_ids_ignore_order(a: Rule, b: Rule) {
-  claim if is_permutation(a.pool, b.pool) { a.pool_ids() == b.pool_ids() }
-}
+  claim after.round_start(rule.name) == before.round_start(rule.name)
 
-// One of the rules is in the book, and lists this response.
-fn Sharing.is_listed(self, response: Response, book: Rulebook) -> Bool {
-  book.rules_listing(response.id).any(other => @names.has(other.name))
-}
-
-// A listener ticks off each response of a pool, whichever rule says it, and starts again once all
-// are ticked off or spent. None of the pool's rules gives one that's ticked off, however they're
-// added, renamed, removed and brought back.
-pub fn sharer_repeats_too_soon(take book: Rulebook, sharing: Sharing, steps: [Step]) -> Bool {
-  proved require sharing.holds_in(book)
-  proved require every step in steps {
-    if step is :switch_to(next) { sharing.holds_in(next) }
-  }
-
-  claim not result
-
-  pool = sharing.rule.pool
-  var picker = Picker.new(book), ever_heard = Set<Text>(), ticked = Set<Text>()
-  for step in steps {
-    invariant sharing.holds_in(picker.book) and sharing.is_in_step(picker.memory.history)
-    invariant every response in pool {
-      ever_heard.has(response.id) == picker.memory.history.has_said(response.id)
-        and ticked.has(response.id) == sharing.is_dealt(response, picker.memory.history)
-    }
-
-    next = run_sharing(edit picker, step, sharing) else continue
-    best = next.proposal.best
-    is_used_up = pool.all(each => ticked.has(each.id) or (each.once and ever_heard.has(each.id)))
-    if is_used_up and sharing.is_listed(best.response, picker.book) { ticked.clear() }
-    if sharing.names.has(best.rule.name) and ticked.has(best.response.id) { return true }
-    ticked.add(best.response.id)
-    ever_heard.add(best.response.id)
-  }
-
-  false
-}
-
-// Between them, a pool's rules never get more than one use ahead with one response while they
-// neglect another, unless that one is spent. This counts how often they give `favored`, and how
-// often any rule gives `neglected`.
-pub fn count_uses(
-  take book: Rulebook,
-  sharing: Sharing,
-  favored: Response,
-  neglected: Response,
-  steps: [Step],
-) -> (Int, Int) {
-  require sharing.rule.pool.has(favored) and sharing.rule.pool.has(neglected)
-  proved require sharing.holds_in(book)
-  proved require every step in steps {
-    if step is :switch_to(next) { sharing.holds_in(next) }
-  }
-
-  claim result.0 <= result.1 + 1 or (neglected.once and result.1 > 0)
-
-  var picker = Picker.new(book), favored_uses = 0, neglected_uses = 0
-  for done, step in steps {
-    invariant sharing.holds_in(picker.book) and sharing.is_in_step(picker.memory.history)
-    invariant 0 <= favored_uses <= done and 0 <= neglected_uses <= done
-    invariant picker.memory.history.has_said(neglected.id) == (neglected_uses > 0)
-
-    // Leaving out the round that's under way, `favored` isn't ahead at all.
-    invariant (neglected.once and neglected_uses > 0)
-      or favored_uses - Int(sharing.is_dealt(favored, picker.memory.history))
-        <= neglected_uses - Int(sharing.is_dealt(neglected, picker.memory.history))
-
-    next = run_sharing(edit picker, step, sharing) else continue
-    best = next.proposal.best
-    if sharing.names.has(best.rule.name) and best.response.id == favored.id { favored_uses += 1 }
-    if best.response.id == neglected.id { neglected_uses += 1 }
-  }
-
-  (favored_uses, neglected_uses)
+  before.said_makes_member(picker.book, rule)
+  after.said_makes_member(next.book, rule)
 }
 
 spec fn Sharing.start(self, history: History) -> Turn {
