@@ -33,22 +33,13 @@ fn run(edit picker: Picker, step: Step) -> Confirmation? {
 
   claim if result is some(done) {
     best = done.proposal.best
+    sharers = picker.book.rules_listing(best.response.id)
     step is :confirm(asked)
       and asked == done
       and before.may_say(best.rule.value, best.response, done.at)
       and picker.book.has(best.rule)
       and best.rule.pool.has(best.response)
-      and picker.memory.history.adds_use(before, best.rule.value, best.response, done.at)
-      and picker.memory.history.begins_shared_rounds(
-        before,
-        best.rule.value,
-        picker.book.rules_listing(best.response.id),
-      )
-      and picker.memory.history.tracks_pools(
-        before,
-        best.response,
-        picker.book.rules_listing(best.response.id),
-      )
+      and picker.memory.history.records(before, best.rule.value, best.response, sharers, done.at)
   } else if step is :switch_to(book) {
     picker.memory.history.has_same_uses(before) and picker.memory.history.joins_rounds(before, book)
   } else {
@@ -56,9 +47,7 @@ fn run(edit picker: Picker, step: Step) -> Confirmation? {
   }
 
   claim if result is some(done) {
-    rule = done.proposal.best.rule.value
-    (old picker).keeps_pace(rule, done.at)
-      and picker.memory.history.counts_in_groups(before, rule.groups, done.at)
+    (old picker).keeps_pace(done.proposal.best.rule.value, done.at)
   }
 
   claim if result is some(done) {
@@ -106,4 +95,19 @@ fn run(edit picker: Picker, step: Step) -> Confirmation? {
   }
 }
 
-pub data Request { occasion: Text, facts: Facts, at: Moment, roll: Int }
+// A call of `propose`, or of `propose_follow_up` if it has no occasion.
+pub data Request { occasion: Text?, facts: Facts, at: Moment, roll: Int }
+
+fn ask(picker: Picker, request: Request) -> Proposal? {
+  // Either way, all that's offered is from the picker's book, and is available.
+  claim if result is some(proposal) {
+    every candidate in proposal.runners_up + [proposal.best] {
+      picker.book.has(candidate.rule) and picker.is_sound(candidate, request.facts, request.at)
+    }
+  }
+
+  match request.occasion {
+    some(occasion) => picker.propose(occasion, request.facts, request.at, request.roll)
+    none => picker.propose_follow_up(request.facts, request.at, request.roll)
+  }
+}

@@ -43,19 +43,12 @@ pub fn is_answered_twice(edit picker: Picker, first: Confirmation, steps: [Step]
 pub fn is_confirmed_without_its_conditions(
   proposer: Picker,
   request: Request,
-  is_follow_up: Bool,
   edit picker: Picker,
   now: Moment,
 ) -> Bool {
   claim not result
 
-  proposed = if is_follow_up {
-    proposer.propose_follow_up(request.facts, request.at, request.roll)
-  } else {
-    proposer.propose(request.occasion, request.facts, request.at, request.roll)
-  }
-
-  proposal = proposed else return false
+  proposal = ask(proposer, request) else return false
   known = Known { current: request.facts, remembered: picker.memory.recall(now) }
   prove proposal.still_applies(known.remembered) == proposal.best.rule.applies(known)
   is_unmet = proposal.best.rule.required.any(condition => not condition.holds(known))
@@ -63,36 +56,14 @@ pub fn is_confirmed_without_its_conditions(
   is_unmet
 }
 
-// Whatever is offered can be confirmed at once, unless the memory has run out of turns. The laws
-// above would also hold of a picker that refused everything.
-pub fn refusal_at_once(
-  edit picker: Picker,
-  occasion: Str,
-  facts: Facts,
-  now: Moment,
-  roll: Int,
-) -> Refusal? {
+// Whatever is offered can be confirmed at once, unless the memory has run out of turns. The other
+// laws would also hold of a picker that refused everything.
+pub fn refusal_at_once(edit picker: Picker, request: Request) -> Refusal? {
   claim if result is some(refusal) {
     refusal is :out_of_turns and old picker.memory.history.turn == Int.max_value()
   }
 
-  proposal = picker.propose(occasion, facts, now, roll) else return none
-  picker.confirm(proposal, now) catch refusal { return refusal }
-  none
-}
-
-// The same goes for a proposal that answers a follow-up.
-pub fn follow_up_refusal_at_once(
-  edit picker: Picker,
-  facts: Facts,
-  now: Moment,
-  roll: Int,
-) -> Refusal? {
-  claim if result is some(refusal) {
-    refusal is :out_of_turns and old picker.memory.history.turn == Int.max_value()
-  }
-
-  proposal = picker.propose_follow_up(facts, now, roll) else return none
-  picker.confirm(proposal, now) catch refusal { return refusal }
+  proposal = try ask(picker, request)
+  picker.confirm(proposal, request.at) catch refusal { return refusal }
   none
 }

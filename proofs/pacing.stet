@@ -30,18 +30,11 @@ pub fn is_offered_while_closed(
   name: Str,
   steps: [Step],
   request: Request,
-  is_follow_up: Bool,
 ) -> Bool {
   claim not result
 
   heard = times_heard(edit picker, name, steps)
-  proposed = if is_follow_up {
-    picker.propose_follow_up(request.facts, request.at, request.roll)
-  } else {
-    picker.propose(request.occasion, request.facts, request.at, request.roll)
-  }
-
-  offer = proposed else return false
+  offer = ask(picker, request) else return false
   group = picker.book.group(name) else return false
   if group.wait(heard, request.at) == 0s { return false }
   is_bound_by(offer.best.rule, name) or offer.runners_up.any(each => is_bound_by(each.rule, name))

@@ -78,9 +78,10 @@ pub fn is_offered_too_soon(
   claim not result
 
   var picker = Picker.new(book, memory)
-  proposal = picker.propose(first.occasion, first.facts, first.at, first.roll) else return false
+  proposal = ask(picker, first) else return false
   said = proposal.best.response
-  prove any rule in book.rules_for(first.occasion) { rule.pool.has(said) }
+  spec occasion = proposal.best.rule.occasion
+  prove any rule in book.rules_for(occasion) { rule.pool.has(said) }
   if run(edit picker, :confirm(Confirmation { proposal, at: first.at })) is none { return false }
 
   var last_said = first.at
@@ -93,12 +94,12 @@ pub fn is_offered_too_soon(
   }
 
   picker = Picker.new(book, picker.memory)
-  offer = picker.propose(later.occasion, later.facts, later.at, later.roll) else return false
+  offer = ask(picker, later) else return false
   var candidates = copy offer.runners_up
   candidates.push(offer.best)
   candidate = candidates.first_where(each => each.response.id == said.id) else return false
-  prove book.rules_for(later.occasion).has(candidate.rule)
+  prove book.rules_for(candidate.rule.occasion).has(candidate.rule)
     and picker.is_sound(candidate, later.facts, later.at)
-  prove candidate.response == said by { book.ids_agree(first.occasion, later.occasion) }
+  prove candidate.response == said by { book.ids_agree(occasion, candidate.rule.occasion) }
   said.once or (said.cooldown > 0s and later.at - last_said < said.cooldown)
 }
