@@ -3,7 +3,12 @@
 import time
 import ./rules { Span }
 
+// The largest count that a limit can have, and so how many of a group's uses the memory keeps.
 pub const max_count = 100
+
+// How many of them README.md promises that it keeps. Claims use this and not `max_count`, so that a
+// change to that fails their proofs, and doesn't quietly change what they say.
+internal const promised_uses = 100
 
 pub type Count = Int where 1 <= it <= max_count
 pub type Window = time.Seconds where it > 0s

@@ -3,7 +3,7 @@
 part rounds
 
 import json { Json }
-import ./groups { max_count }
+import ./groups { max_count, promised_uses }
 import ./rulebook { Rulebook }
 import ./rules { Response, Rule, Span }
 
@@ -185,7 +185,7 @@ internal spec fn History.records(
     and @counts_in_groups(before, rule.groups, now)
 }
 
-// Each of these groups has one more use, and keeps its latest 100. The others are as they were.
+// Each of these groups has one more use, and keeps just its latest. The others are as they were.
 internal spec fn History.counts_in_groups(
   self,
   before: History,
@@ -194,8 +194,8 @@ internal spec fn History.counts_in_groups(
 ) -> Bool {
   every name: Text {
     earlier = before.group_uses(name)
-    @group_uses(name)
-      == if names.has(name) { earlier[max(0, earlier.size - 99)..] + [now] } else { earlier }
+    kept = earlier[max(0, earlier.size + 1 - promised_uses)..]
+    @group_uses(name) == if names.has(name) { kept + [now] } else { earlier }
   }
 }
 

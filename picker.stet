@@ -161,6 +161,9 @@ pub fn Picker.remembered_facts(self, now: Moment) -> Facts {
   remembered.facts.filter((name, _) => not remembered.has_faded(name))
 }
 
+// The last time that a Moment can hold. Its arithmetic is clamped there.
+const end_of_time_micros = 1 << 59
+
 // When the group opens if nothing more is confirmed, which is `now` if it's open. Returns none if
 // the book has no such group.
 pub fn Picker.group_opens_at(self, group_name: Str, now: Moment) -> Moment? {
@@ -173,7 +176,7 @@ pub fn Picker.group_opens_at(self, group_name: Str, now: Moment) -> Moment? {
       if now <= later < opening {
         not group.is_open(uses, later)
       } else if later >= opening {
-        group.is_open(uses, later) or opening.micros() == 1 << 59
+        group.is_open(uses, later) or opening.micros() == end_of_time_micros
       } else {
         true
       }

@@ -15,7 +15,7 @@ part proofs/repeats
 
 import ./facts { Change, Facts, Known, are_made, is_unchanged }
 import ./follow_ups { Pending }
-import ./groups { Group }
+import ./groups { Group, promised_uses }
 import ./history { History, Turn }
 import ./memory { Memory }
 import ./picker { Picker, Proposal, Refusal }

@@ -14,7 +14,7 @@ pub fn times_heard(edit picker: Picker, name: Str, steps: [Step]) -> List<Moment
 
   var heard = copy picker.memory.history.group_uses(name)
   for step in steps {
-    invariant picker.memory.history.group_uses(name) == heard[max(0, heard.size - 100)..]
+    invariant picker.memory.history.group_uses(name) == heard[max(0, heard.size - promised_uses)..]
 
     next = run(edit picker, step) else continue
     if next.proposal.best.rule.groups.has(name) { heard.push(next.at) }
@@ -78,7 +78,7 @@ pub fn times_until_urgent(edit picker: Picker, group: Group, steps: [Step]) -> L
   for step in steps {
     invariant picker.book.group(group.name) == group
     invariant is_paced(heard, group)
-    invariant every back in 1..=min(heard.size, 100) {
+    invariant every back in 1..=min(heard.size, promised_uses) {
       uses = picker.memory.history.group_uses(group.name)
       back <= uses.size and uses[uses.size - back] == heard[heard.size - back]
     }

@@ -140,20 +140,20 @@ pub fn sharer_repeats_too_soon(take book: Rulebook, sharing: Sharing, steps: [St
 // Between them, a pool's rules never get more than one use ahead with one response while they
 // neglect another, unless that one is spent. This counts how often they give `favored`, and how
 // often any rule gives `neglected`.
-pub fn count_uses(
+pub fn neglects_a_response(
   take book: Rulebook,
   sharing: Sharing,
   favored: Response,
   neglected: Response,
   steps: [Step],
-) -> (Int, Int) {
+) -> Bool {
   require sharing.rule.pool.has(favored) and sharing.rule.pool.has(neglected)
   proved require sharing.holds_in(book)
   proved require every step in steps {
     if step is :switch_to(next) { sharing.holds_in(next) }
   }
 
-  claim result.0 <= result.1 + 1 or (neglected.once and result.1 > 0)
+  claim not result
 
   var picker = Picker.new(book), favored_uses = 0, neglected_uses = 0
   for done, step in steps {
@@ -172,5 +172,6 @@ pub fn count_uses(
     if best.response.id == neglected.id { neglected_uses += 1 }
   }
 
-  (favored_uses, neglected_uses)
+  is_spent = neglected.once and neglected_uses > 0
+  favored_uses > neglected_uses + 1 and not is_spent
 }
