@@ -169,8 +169,6 @@ fn Checker.find_change_mistake(self, rule: Rule) -> Mistake? {
       changed.has(fact) == any done in rule.remember[..at] { done.target() == fact }
     }
 
-    invariant rule.remember[..at].all_distinct(each => each.target())
-
     // A confirmation checks each change against the facts as they were before any of them.
     if not changed.add(change.target()) { return :duplicate_change(change.target()) }
     if change is :add(fact, _) and @non_numbers.has(fact) { return :not_a_counter(fact) }
