@@ -24,10 +24,9 @@
 These are the ones that neither SPEC.md nor README.md gives.
 
 ### Rulebooks
-- A rulebook refuses two rules with one name, an empty pool, a response that a rule lists twice,
-  different responses with one id, two changes to a fact in one rule, adding to a fact that a rule
-  sets to a non-number, and a follow-up that no rule answers. In JSON it also refuses an unknown
-  field. Weights and lengths of time can't be negative.
+- A mistake in the book's groups is reported first, and otherwise one in its earliest rule that has
+  any. A rule is checked for its name, a repeated required condition, its pool, its follow-ups, its
+  changes, an impossible required condition, its optional conditions and its groups, in that order.
 - Conditions are compared as they're written, so two `one_of`s with their values in different orders
   aren't the same condition listed twice.
 - A rulebook accepts an unused group, an urgent rule with no groups, and a `remember_for` on a rule
@@ -52,7 +51,8 @@ These are the ones that neither SPEC.md nor README.md gives.
 
 ### Facts
 - A condition's bounds include their ends.
-- `add` counts from the remembered value, and ignores a current fact of the same name.
+- `add` counts from the remembered value, and ignores a current fact of the same name. If several of
+  a rule's additions can't be made, `:cannot_add` names the first.
 - A rule decides when a fact fades even if it adds 0 or sets the same value, and the "last" rule to
   do so goes by the order of confirming. Forgetting a fact that has faded counts as changing it.
 - A fact that would fade after the last time that a `Moment` can hold never does.
@@ -73,4 +73,3 @@ These are the ones that neither SPEC.md nor README.md gives.
 ### Saves
 - Older saves load. In one from before fading, all facts stay for good, and in one from before
   groups, all groups are open.
-- Saves have no checksum.
